@@ -1,6 +1,8 @@
 // Decides exactly whether two parts keep out of each other's way, seen from above.
 
-import ./grid { Line, Offset }
+import ./grid { Length, Line, Offset }
+
+part proofs/clearance
 
 // A piece of a line, such as the middle of a beam from its first hole to its last. A pin's has no
 // length.
@@ -69,4 +71,43 @@ pub fn are_apart(a: Segment, b: Segment, gap: Gap) -> Bool {
   is_clear_beside(corners, a.line, reach)
     or is_clear_beside(corners, b.line, reach)
     or corners.any(corner => is_clear_at_corner(corners, corner, reach))
+}
+
+// The place that's share / whole of the way along a segment, times whole and its heading's length.
+spec fn x_along(segment: Segment, share: Int, whole: Int) -> Int {
+  (whole - share) * segment.line.spot(segment.start).x + share * segment.line.spot(segment.end).x
+}
+
+spec fn y_along(segment: Segment, share: Int, whole: Int) -> Int {
+  (whole - share) * segment.line.spot(segment.start).y + share * segment.line.spot(segment.end).y
+}
+
+spec fn is_at_least(x: Int, y: Int, distance: Int) -> Bool { x * x + y * y >= distance * distance }
+
+// Pick any place on each of two segments that are apart. The distance between them is at least the
+// gap. Both sides are multiplied by the denominators.
+pub proof fn apart_everywhere(a: Segment, b: Segment, gap: Gap, on_a: Int, on_b: Int, whole: Int) {
+  require are_apart(a, b, gap), 0 <= on_a <= whole, 0 <= on_b <= whole
+  claim is_at_least(
+    x_along(a, on_a, whole) * b.line.heading.length
+      - x_along(b, on_b, whole) * a.line.heading.length,
+    y_along(a, on_a, whole) * b.line.heading.length
+      - y_along(b, on_b, whole) * a.line.heading.length,
+    whole * (gap * (a.line.heading.length * b.line.heading.length)),
+  )
+
+  corners = corners_of(a, b)
+  reach = gap * common_scale(a, b)
+  corners_are_differences(a, b, on_a, on_b, whole)
+  if is_clear_beside(corners, a.line, reach) {
+    far_beside(corners, a.line, reach, on_a, on_b, whole)
+  } else if is_clear_beside(corners, b.line, reach) {
+    far_beside(corners, b.line, reach, on_a, on_b, whole)
+  } else {
+    prove every corner in corners {
+      if is_clear_at_corner(corners, corner, reach) { is_far(corners, reach, on_a, on_b, whole) }
+    } by {
+      far_at_corner(corners, corner, reach, on_a, on_b, whole)
+    }
+  }
 }
