@@ -1,0 +1,67 @@
+// Beams and pins in their places, and when they're in each other's way.
+
+import ./clearance { Segment, are_apart }
+import ./grid { Line, Offset, Spot, halves_per_step }
+import ./parts { BeamSize, Part, max_holes }
+
+// Layer 1 lies on the board, and each layer is one beam thick.
+pub const max_layer = 1000
+pub type Layer = Int where 1 <= it <= max_layer
+
+// A beam's holes are numbered from 1, in the direction of its line.
+pub type HoleNumber = Int where 1 <= it <= max_holes
+
+// A beam is one step wide, and its ends are rounded about its first and last holes. `origin_hole`
+// is the one at its line's origin.
+pub data Beam { size: BeamSize, line: Line, origin_hole: HoleNumber, layer: Layer }
+
+pub fn Beam.offset(self, hole: HoleNumber) -> Offset {
+  (hole - @origin_hole) * @size.spacing.halves
+}
+
+pub fn Beam.spot(self, hole: HoleNumber) -> Spot { @line.spot(@offset(hole)) }
+
+// Returns the hole that's exactly there, if the beam has one.
+pub fn Beam.hole_at(self, spot: Spot) -> HoleNumber? {
+  for hole in 1..=@size.holes {
+    if @spot(hole).coincides(spot) { return hole }
+  }
+
+  none
+}
+
+pub fn Beam.middle(self) -> Segment {
+  Segment { line: @line, start: @offset(1), end: @offset(@size.holes) }
+}
+
+// Beams that only touch don't overlap.
+pub fn Beam.overlaps(self, other: Beam) -> Bool {
+  @layer == other.layer and not are_apart(@middle(), other.middle(), halves_per_step)
+}
+
+// The room that a pin takes: one place on a line, through all the layers from low to high.
+pub data Shaft { line: Line, offset: Offset, low: Layer, high: Layer }
+
+pub fn Shaft.between(line: Line, offset: Offset, one: Layer, other: Layer) -> Shaft {
+  Shaft { line, offset, low: min(one, other), high: max(one, other) }
+}
+
+pub fn Shaft.spot(self) -> Spot { @line.spot(@offset) }
+
+pub fn Shaft.middle(self) -> Segment { Segment { line: @line, start: @offset, end: @offset } }
+
+pub fn Shaft.part(self) -> Part { :pin(@high - @low + 1) }
+
+// Two pins that share a layer have to be half a step apart, as the closest holes are.
+pub fn Shaft.hits(self, other: Shaft) -> Bool {
+  @low <= other.high and other.low <= @high and not are_apart(@middle(), other.middle(), 1)
+}
+
+// Whether the pin goes through the beam or close by it. Where a pin crosses an empty layer, it's
+// given a full step of width, so that there's room for a spacer.
+pub fn Beam.meets(self, shaft: Shaft) -> Bool {
+  shaft.low <= @layer <= shaft.high and not are_apart(@middle(), shaft.middle(), halves_per_step)
+}
+
+// Whether the pin meets the beam anywhere but at a hole.
+pub fn Beam.blocks(self, shaft: Shaft) -> Bool { @meets(shaft) and @hole_at(shaft.spot()) is none }
