@@ -2,6 +2,8 @@
 // option.
 
 import ./beams { Beam, HoleNumber, Shaft }
+import ./clearance
+import ./grid
 
 // `beam` is a position in an assembly's list of beams.
 pub data Hole { beam: Size, number: HoleNumber }
@@ -96,4 +98,29 @@ pub fn Assembly.add_pin(edit self, from: Hole, to: Hole) {
 
 fn Assembly.has(self, hole: Hole) -> Bool {
   @beams.get(hole.beam) is some(beam) and hole.number <= beam.size.holes
+}
+
+// Whether a pin is in that hole, either at one of its ends or on its way through.
+spec fn fills(pin: Pin, beam: Beam, hole: HoleNumber) -> Bool {
+  pin.shaft.low <= beam.layer <= pin.shaft.high and beam.spot(hole).coincides(pin.shaft.spot())
+}
+
+// No hole takes two pins.
+pub proof fn one_pin_to_a_hole(
+  assembly: Assembly,
+  earlier: Size,
+  later: Size,
+  beam: Beam,
+  hole: HoleNumber,
+) {
+  require earlier < later < assembly.pins.size
+  claim not (fills(assembly.pins[earlier], beam, hole) and fills(assembly.pins[later], beam, hole))
+
+  first = assembly.pins[earlier]
+  second = assembly.pins[later]
+  if fills(first, beam, hole) and fills(second, beam, hole) {
+    grid.coinciding_is_transitive(beam.spot(hole), first.shaft.spot(), second.shaft.spot())
+    clearance.same_start_is_not_apart(first.shaft.middle(), second.shaft.middle(), 1)
+    prove first.shaft.hits(second.shaft)
+  }
 }

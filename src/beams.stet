@@ -21,8 +21,20 @@ pub fn Beam.offset(self, hole: HoleNumber) -> Offset {
 
 pub fn Beam.spot(self, hole: HoleNumber) -> Spot { @line.spot(@offset(hole)) }
 
+// However a beam is slanted, its holes are as far apart as they were made, so no beam is stretched.
+// Both sides are squared, and multiplied by the spots' denominator.
+pub proof fn is_never_stretched(beam: Beam, one: HoleNumber, other: HoleNumber) {
+  spec a = beam.spot(one)
+  spec b = beam.spot(other)
+  spec made = (one - other) * (if beam.size.spacing is :whole { 2 } else { 1 }) * a.per
+  claim a.per == b.per
+  claim (a.x - b.x) * (a.x - b.x) + (a.y - b.y) * (a.y - b.y) == made * made
+}
+
 // Returns the hole that's exactly there, if the beam has one.
 pub fn Beam.hole_at(self, spot: Spot) -> HoleNumber? {
+  claim if result is some(hole) { hole <= @size.holes and @spot(hole).coincides(spot) }
+
   for hole in 1..=@size.holes {
     if @spot(hole).coincides(spot) { return hole }
   }
