@@ -1,0 +1,97 @@
+const corner = """
+  beam base: 9 holes, hole 1 at (0, 0), toward (8, 0), layer 1
+  beam mast: 9 holes, hole 1 at (0, 0), toward (0, 8), layer 2
+  pin base 1 to mast 1
+  """
+
+// What's said about a line that's added to the corner.
+fn complaint(line: Str) -> Text {
+  _ = read_frame("{corner}\n{line}") catch e { return "{e.number}: {e.reason}" }
+  "accepted"
+}
+
+test "reads beams, pins and spares" {
+  frame = read_frame("""
+    {corner}
+
+    # Spares add up.
+    beam tie 11 half-step holes hole 3 at -0.5,2.0 toward 1,4 layer 3  # a slanted one
+    spare 2 beams of 7 holes
+    spare 1 beam of 7 holes
+    spare 1 beam of 7 half-step holes
+    spare 4 pins of 3 layers
+    """)
+
+  expect frame.names == ["base", "mast", "tie"]
+  expect frame.assembly.pins.size == 1
+  tie = frame.assembly.beams[2]
+  expect tie.size == BeamSize { holes: 11, spacing: :half } and tie.layer == 3
+  expect tie.spot(3).point() == Point { x: -1, y: 4 }
+  expect tie.spot(8).point() == Point { x: 2, y: 8 }
+  expect frame.spares.count(:beam(BeamSize { holes: 7 })) == 3
+  expect frame.spares.count(:beam(BeamSize { holes: 7, spacing: :half })) == 1
+  expect frame.spares.count(:pin(3)) == 4
+}
+
+expect read_frame("\u{feff}{corner.replace("\n", "\r\n")}").names == ["base", "mast"]
+
+test "says what's wrong with a line's words" {
+  expect complaint("girder") == "4: a line has to begin with beam, pin or spare"
+  expect complaint("beam a 5 holes") == "4: expected a line like \"{beam_sample}\""
+  expect complaint("pin base mast") == "4: expected a line like \"{pin_sample}\""
+  expect complaint("spare 2 beams of") == "4: expected a line like {spare_samples}"
+  expect complaint("spare -1 pins of 2 layers") == "4: -1 isn't a number of parts"
+  expect complaint("spare 1 pin of 1 layers") == "4: a pin's length has to be from 2 to 1000, not 1"
+  expect complaint("spare 1 beam of 1001 holes")
+    == "4: the number of holes has to be from 2 to 1000, not 1001"
+  expect complaint("pin base 1 to boom 1") == "4: no beam above this line is named boom"
+}
+
+test "says what's wrong with a beam" {
+  expect complaint("beam base 5 holes hole 1 at 0 0 toward 1 0 layer 3")
+    == "4: there's already a beam named base"
+  expect complaint("beam \u{1b}a 5 holes hole 1 at 0 0 toward 1 0 layer 3")
+    == "4: that name can't be printed"
+  expect complaint("beam a 5 holes hole 6 at 0 0 toward 1 0 layer 3") == "4: a has no hole 6"
+  expect complaint("beam a 5 holes hole 1 at 0 0 toward 1 0 layer 0")
+    == "4: a layer has to be from 1 to 1000, not 0"
+  expect complaint("beam a 5 holes hole 1 at 0 0 toward 0 0 layer 3")
+    == "4: the two points have to differ, to give a direction"
+  expect complaint("beam a 5 holes hole 1 at 0 0 toward 7 7 layer 3")
+    == "4: the way from (0, 0) to (7, 7) isn't along a whole-number triangle"
+
+  x = each("0.25", "10000.5", "--1", "1.", "99999999999999999999")
+  expect complaint("beam a 5 holes hole 1 at {x} 0 toward 1 0 layer 3")
+    == "4: a position has to be in whole or half steps, within 10000 of 0, not {x}"
+}
+
+test "refuses a frame that can't be built" {
+  expect complaint("beam a 5 holes hole 1 at 3 0.5 toward 3 1 layer 1")
+    == "4: this beam overlaps base on the same layer"
+  expect complaint("pin base 2 to mast 2") == "4: those two holes don't line up exactly"
+  expect complaint("pin base 10 to mast 1") == "4: base has no hole 10"
+  expect complaint("pin base 2 to base 2") == "4: a pin can't join beams that are on the same layer"
+  expect complaint("pin mast 1 to base 1") == "4: this pin runs into the pin in hole 1 of base"
+
+  top = "beam top 3 holes hole 1 at 4 0 toward 4 1 layer 3"
+  between = "beam between 3 holes hole 1 at 3.5 0 toward 4 0 layer 2"
+  pin = "pin base 5 to top 1"
+  expect complaint("{top}\n{between}\n{pin}") == "6: between is in the way of this pin"
+  expect complaint("{top}\n{pin}\n{between}")
+    == "6: this beam is in the way of the pin in hole 5 of base"
+}
+
+test "any word in any place is accepted or refused, without a crash" (
+  word: Text,
+  place: u8,
+  sample: u8,
+) {
+  samples = [
+    beam_sample.replace("base", "boom"),
+    "pin base 1 to mast 1",
+    "spare 2 beams of 7 holes",
+  ]
+  var words = samples[sample % 3].words().map(each_word => "{each_word}")
+  words[place % words.size] = word
+  _ = complaint(words.join(" "))
+}
