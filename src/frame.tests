@@ -1,8 +1,4 @@
-const corner = """
-  beam base: 9 holes, hole 1 at (0, 0), toward (8, 0), layer 1
-  beam mast: 9 holes, hole 1 at (0, 0), toward (0, 8), layer 2
-  pin base 1 to mast 1
-  """
+import ./helpers { corner }
 
 // What's said about a line that's added to the corner.
 fn complaint(line: Str) -> Text {

@@ -1,9 +1,16 @@
-// Short ways for tests to place beams. Positions are in half steps.
+// Frames and beams for tests.
 
 import ./beams { Beam, Layer }
 import ./grid { Coordinate, Line, Point }
 import ./parts { BeamSize, HoleCount }
 
+pub const corner = """
+  beam base: 9 holes, hole 1 at (0, 0), toward (8, 0), layer 1
+  beam mast: 9 holes, hole 1 at (0, 0), toward (0, 8), layer 2
+  pin base 1 to mast 1
+  """
+
+// Positions are in half steps.
 pub fn beam(
   holes: HoleCount,
   from: (Coordinate, Coordinate),

@@ -1,0 +1,68 @@
+// A frame with a brace added. This is the only way to make one, so whatever the search proposes has
+// to fit, and has to be in stock.
+
+import ./assembly { Assembly, Hole, Pin }
+import ./beams { Beam }
+import ./frame { Frame }
+import ./parts { Part }
+
+// The brace's own beams and pins come after the frame's.
+pub type Brace {
+  pub readonly assembly: Assembly,
+  pub readonly frame_beams: Size,
+  pub readonly frame_pins: Size,
+}
+  claim @frame_beams <= @assembly.beams.size and @frame_pins <= @assembly.pins.size
+
+pub fn Brace.beams(self) -> [Beam] { @assembly.beams[@frame_beams..] }
+
+pub fn Brace.pins(self) -> [Pin] { @assembly.pins[@frame_pins..] }
+
+// An item for each piece that the brace takes.
+pub fn Brace.parts(self) -> List<Part> {
+  @beams().map(beam => Part.beam(beam.size)) + @pins().map(pin => pin.shaft.part())
+}
+
+// The frame is left as it was, and the student owns every beam and pin that's added to it.
+pub spec fn Brace.suits(self, frame: Frame) -> Bool {
+  @assembly.beams[..@frame_beams] == frame.assembly.beams
+    and @assembly.pins[..@frame_pins] == frame.assembly.pins
+    and (every beam in @beams() {
+      @beams().count(other => other.size == beam.size) <= frame.spares.count(:beam(beam.size))
+    })
+    and (every pin in @pins() {
+      @pins().count(other => other.shaft.part() == pin.shaft.part())
+        <= frame.spares.count(pin.shaft.part())
+    })
+}
+
+pub type OutOfStock {}
+
+// A hole's `beam` counts the frame's beams first, and then the new ones.
+pub fn attach(frame: Frame, beams: [Beam], pins: [(Hole, Hole)]) -> Brace {
+  claim if succeeds { result.suits(frame) }
+
+  var assembly = frame.assembly
+  for beam in beams {
+    invariant frame.assembly.beams.is_prefix_of(assembly.beams)
+      and assembly.pins == frame.assembly.pins
+
+    assembly.add_beam(beam)
+  }
+
+  for (from, to) in pins {
+    invariant frame.assembly.beams.is_prefix_of(assembly.beams)
+    invariant frame.assembly.pins.is_prefix_of(assembly.pins)
+
+    assembly.add_pin(from, to)
+  }
+
+  brace = Brace {
+    assembly,
+    frame_beams: frame.assembly.beams.size,
+    frame_pins: frame.assembly.pins.size,
+  }
+
+  if not frame.spares.covers(brace.parts()) { fail OutOfStock {} }
+  brace
+}
