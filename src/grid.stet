@@ -25,6 +25,8 @@ pub type Side = Int where -40_000 <= it <= 40_000
 
 pub fn Shift.is_slanted(self) -> Bool { @run != 0 and @rise != 0 }
 
+pub fn Shift.length_squared(self) -> Int { @run * @run + @rise * @rise }
+
 // A shift whose length is a whole number: a whole-number triangle, or a run along a row or a
 // column.
 pub type Triangle { pub readonly shift: Shift, pub readonly length: Length }
@@ -36,7 +38,7 @@ pub type Length = Int where 1 <= it <= 60_000
 pub fn Shift.triangle(self) -> Triangle? {
   claim if result is some(triangle) { triangle.shift == self }
 
-  square = @run * @run + @rise * @rise
+  square = @length_squared()
   length = try Length.of(square.isqrt())
   if length * length == square { Triangle { shift: self, length } } else { none }
 }

@@ -1,0 +1,16 @@
+fn pins(short: Size, long: Size) -> Stock {
+  var stock = Stock.new()
+  stock.set(:pin(2), short)
+  stock.set(:pin(3), long)
+  stock
+}
+
+test "one beam goes on a layer that the pins reach from both members" {
+  expect layers_for_one(3, 3, pins(2, 2)) == [2, 4, 1, 5]
+  expect layers_for_one(1, 3, pins(2, 0)) == [2]
+  expect layers_for_one(2, 3, pins(1, 1)) == [1, 4]
+  expect layers_for_one(2, 3, pins(9, 0)) == []
+  expect layers_for_one(3, 3, pins(1, 1)) == []
+}
+
+test "nothing goes under the board" { expect layers_for_one(1, 1, pins(2, 0)) == [2] }

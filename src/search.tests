@@ -1,0 +1,76 @@
+import ./frame { read_frame }
+import ./helpers { corner }
+import ./slope { parse_slope }
+
+const pins = "spare 9 pins of 2 layers\nspare 9 pins of 3 layers"
+
+const rails = """
+  beam low: 6 holes, hole 1 at (0, 0), toward (1, 0), layer 1
+  beam high: 6 holes, hole 1 at (0, 4), toward (1, 4), layer 1
+  """
+
+fn asking(slope: Str) -> Request {
+  Request { start: 0, end: 1, slope: parse_slope(slope) else panic("it isn't a slope"), top: 1000 }
+}
+
+// Sums up an option: the members' holes, and each beam's holes, hole on the anchor and layer.
+fn summary(option: Option) -> Text {
+  ends = option.brace.pins().filter(pin => pin.from.beam < 2).map(pin => "{pin.from.number}")
+  beams = option.brace.beams().map(beam => "{beam.size.holes}h@{beam.origin_hole} L{beam.layer}")
+  "{ends.join("-")}: {beams.join(", ")}"
+}
+
+fn found(lines: [Str], request: Request = asking("45deg")) -> List<Text> {
+  find_options(read_frame(lines.join("\n")), request).map(option => summary(option))
+}
+
+test "braces a corner with whole-number triangles, closest slope first" {
+  frame = [corner, pins, "spare 1 beam of 11 holes"]
+  expect found(frame, asking("3/4"))
+    == ["9-7: 11h@1 L3", "5-4: 11h@1 L3", "7-9: 11h@1 L3", "4-5: 11h@1 L3"]
+  expect found(frame, Request { ..asking("2/1"), top: 1 }) == ["7-9: 11h@1 L3"]
+}
+
+test "takes the shortest beam that reaches" {
+  beams = "spare 1 beam of 9 holes\nspare 1 beam of 7 holes\nspare 1 beam of 5 holes"
+  expect found([corner, pins, beams]) == ["4-5: 7h@1 L3", "5-4: 7h@1 L3"]
+}
+
+test "finds nothing without the pins that the layers need" {
+  expect found([corner, "spare 1 beam of 11 holes", "spare 9 pins of 2 layers"]) == []
+}
+
+test "a brace that slides along its members is shown once, unless every place is asked for" {
+  frame = [rails, pins, "spare 1 beam of 6 holes"]
+  expect found(frame, asking("+1/1")) == ["1-4: 6h@1 L2", "4-1: 6h@1 L2"]
+  expect found(frame, Request { ..asking("+1/1"), every_place: true })
+      .map(text => text.first_bytes(3))
+    == ["1-4", "2-5", "3-6", "4-1", "5-2", "6-3"]
+}
+
+test "a brace slides, or changes its layer, to pass what's in its way" {
+  frame = "{rails}\n{pins}\nspare 1 beam of 8 holes"
+  first = Request { ..asking("+1/1"), top: 1 }
+  beyond = "beam beyond 2 holes hole 1 at 4 5.5 toward 5 5.5 layer 2"
+  across = "beam across 6 holes hole 1 at 0 2 toward 1 2 layer 2"
+  expect found([frame], first) == ["1-4: 8h@1 L2"]
+  expect found([frame, beyond], first) == ["1-4: 8h@3 L2"]
+  expect found([frame, across], first) == ["1-4: 8h@1 L3"]
+}
+
+test "members that are half a step out need a beam with half-step holes" {
+  offset = rails.replace("(0, 4), toward (1, 4)", "(0.5, 2), toward (1, 2)")
+  expect found([offset, pins, "spare 1 beam of 15 holes"]) == []
+  expect found([offset, pins, "spare 1 beam of 6 half-step holes"])
+    == ["1-2: 6h@1 L2", "3-1: 6h@1 L2"]
+}
+
+test "a slanted member is pinned where its holes are on the grid" {
+  ramp = """
+    beam base: 9 holes, hole 1 at (0, 0), toward (1, 0), layer 1
+    beam ramp: 7 holes, hole 1 at (0, 0), toward (3, 4), layer 2
+    pin base 1 to ramp 1
+    """
+
+  expect found([ramp, pins, "spare 1 beam of 6 holes"]) == ["7-6: 6h@1 L3"]
+}
