@@ -4,11 +4,12 @@ import ./assembly { Assembly, Hole }
 import ./beams { Beam, HoleNumber, Layer, Shaft }
 import ./brace { Brace, attach }
 import ./frame { Frame }
-import ./grid { Line, Offset, Point }
+import ./grid { Line, Offset, Point, Shift }
 import ./parts { BeamSize }
 
-// A member's hole that's on the grid, where a brace could be pinned.
-pub data Anchor { hole: Hole, point: Point, layer: Layer }
+// A member's hole that's on the grid, where a brace could be pinned. `along` is the member's
+// direction.
+pub data Anchor { hole: Hole, point: Point, layer: Layer, along: Shift }
 
 // Where one beam of a brace lies. Its line starts at its anchor, and it needs a hole there and at
 // each of its joints, which are in order of their distance.
@@ -34,17 +35,30 @@ fn has_room_for_beam(frame: Assembly, beam: Beam) -> Bool {
     and not frame.pins.any(pin => beam.meets(pin.shaft))
 }
 
-// Starts with the beam's first hole on the anchor, and slides it back a hole at a time.
-fn place(frame: Assembly, leg: Leg, size: BeamSize, layer: Layer) -> Beam? {
+// Starts with the beam's first hole on the anchor, and slides it back a hole at a time. `passing`
+// is the other leg's pin, if there's one.
+fn place(frame: Assembly, leg: Leg, size: BeamSize, layer: Layer, passing: Shaft?) -> Beam? {
   pitch = size.spacing.halves
   if leg.joints.any(joint => joint % pitch != 0) { return none }
 
   for origin_hole in 1..=size.holes - leg.reach() / pitch {
     beam = Beam { size, line: leg.line, origin_hole, layer }
+    if passing is some(shaft) and beam.meets(shaft) { continue }
     if has_room_for_beam(frame, beam) { return beam }
   }
 
   none
+}
+
+// Places the two shortest sizes that will do. The second is for when the other leg needs the first.
+fn shortest_beams(frame: Frame, leg: Leg, layer: Layer, passing: Shaft?) -> List<Beam> {
+  var beams = List<Beam>()
+  for size in frame.spares.beam_sizes() {
+    beams.push(place(frame.assembly, leg, size, layer, passing) else continue)
+    if beams.size == 2 { break }
+  }
+
+  beams
 }
 
 fn hole_of(beam: Beam, position: Size, offset: Offset) -> Hole {
@@ -68,15 +82,67 @@ pub fn fit_one(frame: Frame, leg: Leg, end: Anchor, layer: Layer) -> Brace? {
     return none
   }
 
+  beam = try shortest_beams(frame, leg, layer, none).first()
   position = frame.assembly.beams.size
-  for size in frame.spares.beam_sizes() {
-    beam = place(frame.assembly, leg, size, layer) else continue
-    pins = [
+  attach_fitted(
+    frame,
+    [beam],
+    [
       (leg.anchor.hole, hole_of(beam, position, 0)),
       (end.hole, hole_of(beam, position, leg.reach())),
-    ]
-    return attach_fitted(frame, [beam], pins)
+    ],
+  )
+}
+
+// Two legs, one from each member. They meet at their joints, which one lists in the reverse order
+// of the other.
+pub data Route { first: Leg, second: Leg }
+
+pub fn fit_two(frame: Frame, route: Route, first_layer: Layer, second_layer: Layer) -> Brace? {
+  claim if result is some(brace) { brace.suits(frame) }
+
+  first_shaft = route.first.anchor_shaft(first_layer)
+  second_shaft = route.second.anchor_shaft(second_layer)
+  if not has_room_for_pin(frame.assembly, first_shaft, route.first.anchor.hole.beam)
+      or not has_room_for_pin(frame.assembly, second_shaft, route.second.anchor.hole.beam) {
+    return none
+  }
+
+  if first_shaft.hits(second_shaft) { return none }
+
+  var shafts: List<Shaft> = [first_shaft, second_shaft]
+  for joint in route.first.joints {
+    shaft = Shaft.between(route.first.line, joint, first_layer, second_layer)
+    if shafts.any(other => other.hits(shaft)) or not has_room_for_pin(frame.assembly, shaft, none) {
+      return none
+    }
+
+    shafts.push(shaft)
+  }
+
+  for first in shortest_beams(frame, route.first, first_layer, second_shaft) {
+    for second in shortest_beams(frame, route.second, second_layer, first_shaft) {
+      if frame.spares.covers([:beam(first.size), :beam(second.size)]) {
+        return attach_fitted(
+          frame,
+          [first, second],
+          route.pins(first, second, frame.assembly.beams.size),
+        )
+      }
+    }
   }
 
   none
+}
+
+// Lists the pins from one member to the other. `position` is where the first beam will be.
+fn Route.pins(self, first: Beam, second: Beam, position: Size) -> List<(Hole, Hole)> {
+  var pins: List<(Hole, Hole)> = [(@first.anchor.hole, hole_of(first, position, 0))]
+  far_joints = @second.joints.reversed()
+  for at, joint in @first.joints {
+    pins.push((hole_of(first, position, joint), hole_of(second, position + 1, far_joints[at])))
+  }
+
+  pins.push((@second.anchor.hole, hole_of(second, position + 1, 0)))
+  pins
 }

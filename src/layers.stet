@@ -19,3 +19,25 @@ pub fn layers_for_one(start: Layer, end: Layer, spares: Stock) -> List<Layer> {
     .filter(layer => spares.covers([pin_between(start, layer), pin_between(end, layer)]))
     .sorted_by(layer => ((start - layer).abs() + (end - layer).abs(), layer))
 }
+
+// The same for two beams, which are pinned to a member each, and `joints` times to each other.
+pub fn layers_for_two(
+  start: Layer,
+  end: Layer,
+  joints: Size,
+  spares: Stock,
+) -> List<(Layer, Layer)> {
+  var plans = List<(Layer, Layer)>()
+  for first in layers_reached_from(start, spares) {
+    for second in layers_reached_from(end, spares) {
+      var pins = List.filled(joints, pin_between(first, second))
+      pins.extend([pin_between(start, first), pin_between(end, second)])
+      if spares.covers(pins) { plans.push((first, second)) }
+    }
+  }
+
+  plans.sorted_by(((first, second)) => {
+    length = (start - first).abs() + joints * (first - second).abs() + (end - second).abs()
+    (length, first, second)
+  })
+}

@@ -14,3 +14,10 @@ test "one beam goes on a layer that the pins reach from both members" {
 }
 
 test "nothing goes under the board" { expect layers_for_one(1, 1, pins(2, 0)) == [2] }
+
+test "two beams go on different layers, with a pin for each joint" {
+  expect layers_for_two(1, 2, 1, pins(3, 0)) == [(2, 1), (2, 3)]
+  expect layers_for_two(1, 2, 2, pins(3, 0)) == []
+  expect layers_for_two(1, 1, 2, pins(3, 1)) == [(2, 3), (3, 2)]
+  expect layers_for_two(1, 1, 1, pins(9, 0)) == []
+}

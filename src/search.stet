@@ -2,31 +2,36 @@
 // shift between its ends, so they're tried in order of rank, until there are enough.
 
 import ./assembly { Hole }
+import ./beams { Layer }
 import ./brace { Brace }
-import ./fitting { Anchor, Leg, fit_one }
+import ./fitting { Anchor, Route, fit_one, fit_two }
 import ./frame { Frame }
-import ./grid { Line, Offset, Shift }
-import ./layers { layers_for_one }
+import ./grid { Shift, Side, Triangle, triangles_up_to }
+import ./layers { layers_for_one, layers_for_two }
+import ./routes { Ends, bends_across, leg_along }
 import ./slope { Slope }
 
 // `start` and `end` are the members' positions among the frame's beams.
 pub data Request { start: Size, end: Size, slope: Slope, top: Size, every_place: Bool = false }
   where start != end
 
+// In order of how many parts they take.
+pub type Kind = single | elbow
+
 // `shift` is the way from the pin in the first member to the pin in the second.
-pub data Option { shift: Shift, brace: Brace }
+pub data Option { kind: Kind, shift: Shift, brace: Brace }
 
-data Ends { start: Anchor, end: Anchor }
-
-// Pairs of holes that are the same shift apart, of which only the first that works is shown.
-data Span { shift: Shift, places: List<Ends> }
+// Pairs of holes that are the same shift apart, of which only the first that works is shown. Where
+// one beam will do, two aren't offered.
+data Span { shift: Shift, places: List<Ends>, has_single: Bool = false }
 
 fn anchors_of(frame: Frame, member: Size) -> List<Anchor> {
   beam = frame.assembly.beams[member]
   var anchors = List<Anchor>()
   for number in 1..=beam.size.holes {
     point = beam.spot(number).point() else continue
-    anchors.push(Anchor { hole: Hole { beam: member, number }, point, layer: beam.layer })
+    hole = Hole { beam: member, number }
+    anchors.push(Anchor { hole, point, layer: beam.layer, along: beam.line.heading.shift })
   }
 
   anchors
@@ -59,14 +64,8 @@ fn ranked_spans(frame: Frame, request: Request) -> List<Span> {
 
 fn find_single(frame: Frame, span: Span) -> Brace? {
   heading = try span.shift.triangle()
-  reach = try Offset.of(heading.length)
   for ends in span.places {
-    leg = Leg {
-      anchor: ends.start,
-      line: Line { origin: ends.start.point, heading },
-      joints: [reach],
-    }
-
+    leg = try leg_along(ends.start, heading)
     for layer in layers_for_one(ends.start.layer, ends.end.layer, frame.spares) {
       if fit_one(frame, leg, ends.end, layer) is some(brace) { return brace }
     }
@@ -75,13 +74,63 @@ fn find_single(frame: Frame, span: Span) -> Brace? {
   none
 }
 
+fn fit_on_any(frame: Frame, route: Route, plans: [(Layer, Layer)]) -> Brace? {
+  for (first, second) in plans {
+    if fit_two(frame, route, first, second) is some(brace) { return brace }
+  }
+
+  none
+}
+
+// What the search for two-beam braces works out just once.
+data Reach { longest: Side, triangles: List<Triangle>, elbow_layers: List<(Layer, Layer)> }
+
+fn reach_of(frame: Frame, request: Request) -> Reach {
+  longest = frame.spares.beam_sizes().last()?.span() else 0
+  start = frame.assembly.beams[request.start].layer
+  end = frame.assembly.beams[request.end].layer
+  Reach {
+    longest,
+    triangles: triangles_up_to(longest),
+    elbow_layers: layers_for_two(start, end, 1, frame.spares),
+  }
+}
+
+fn find_elbow(frame: Frame, span: Span, reach: Reach) -> Brace? {
+  if reach.elbow_layers.is_empty() { return none }
+  for bend in bends_across(span.shift, reach.triangles, reach.longest) {
+    for ends in span.places {
+      route = bend.route(ends) else continue
+      if fit_on_any(frame, route, reach.elbow_layers) is some(brace) { return brace }
+    }
+  }
+
+  none
+}
+
+fn find_brace(frame: Frame, kind: Kind, span: Span, reach: Reach) -> Brace? {
+  claim if result is some(brace) { brace.suits(frame) }
+
+  match kind {
+    :single => find_single(frame, span)
+    :elbow => find_elbow(frame, span, reach)
+  }
+}
+
 pub fn find_options(frame: Frame, request: Request) -> List<Option> {
   claim every option in result { option.brace.suits(frame) }
 
-  var options = List<Option>()
-  for span in ranked_spans(frame, request) {
-    if options.size >= request.top { break }
-    if find_single(frame, span) is some(brace) { options.push(Option { shift: span.shift, brace }) }
+  reach = reach_of(frame, request)
+  var spans = ranked_spans(frame, request), options = List<Option>()
+  for kind in Kind.all {
+    for edit span in spans {
+      if options.size >= request.top { return options }
+      if span.has_single { continue }
+
+      brace = find_brace(frame, kind, span, reach) else continue
+      span.has_single = kind is :single
+      options.push(Option { kind, shift: span.shift, brace })
+    }
   }
 
   options

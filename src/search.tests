@@ -1,4 +1,5 @@
 import ./frame { read_frame }
+import ./grid { Point }
 import ./helpers { corner }
 import ./slope { parse_slope }
 
@@ -33,7 +34,8 @@ test "braces a corner with whole-number triangles, closest slope first" {
 
 test "takes the shortest beam that reaches" {
   beams = "spare 1 beam of 9 holes\nspare 1 beam of 7 holes\nspare 1 beam of 5 holes"
-  expect found([corner, pins, beams]) == ["4-5: 7h@1 L3", "5-4: 7h@1 L3"]
+  expect found([corner, pins, beams]).filter(text => not text.contains(","))
+    == ["4-5: 7h@1 L3", "5-4: 7h@1 L3"]
 }
 
 test "finds nothing without the pins that the layers need" {
@@ -73,4 +75,31 @@ test "a slanted member is pinned where its holes are on the grid" {
     """
 
   expect found([ramp, pins, "spare 1 beam of 6 holes"]) == ["7-6: 6h@1 L3"]
+}
+
+test "an elbow of two 3-4-5 triangles spans what no one beam can" {
+  frame = read_frame("{corner}\n{pins}\nspare 2 beams of 6 holes")
+  options = find_options(frame, asking("45deg"))
+  expect options.first_items(3).map(option => (option.kind, summary(option)))
+    == [(:single, "4-5: 6h@1 L3"), (:single, "5-4: 6h@1 L3"), (:elbow, "8-8: 6h@1 L2, 6h@1 L1")]
+  expect options[2].brace.pins()[1].shaft.spot().point() == Point { x: 6, y: 6 }
+}
+
+test "an elbow's beams can't both be the only one of their size" {
+  request = Request { ..asking("45deg"), top: 3 }
+  expect found([corner, pins, "spare 1 beam of 6 holes"], request).size == 2
+  expect found([corner, pins, "spare 1 beam of 6 holes\nspare 1 beam of 7 holes"], request)[2]
+    == "8-8: 6h@1 L2, 7h@1 L1"
+}
+
+test "an elbow's beam doesn't just lie along its member" {
+  // From (4, 0) to (0, 3), and then a step up the mast, would count as 45 degrees.
+  frame = read_frame("{corner}\n{pins}\nspare 1 beam of 6 holes\nspare 1 beam of 2 holes")
+  elbows = find_options(frame, asking("45deg")).filter(option => option.kind is :elbow)
+  expect not elbows.is_empty()
+  for option in elbows {
+    expect option.brace.pins()[1].shaft.spot().point() is some(elbow)
+      and elbow.x != 0
+      and elbow.y != 0
+  }
 }

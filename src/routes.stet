@@ -1,0 +1,57 @@
+// The ways that beams could lie between two anchors, before layers and obstacles are considered.
+
+import ./fitting { Anchor, Leg, Route }
+import ./grid { Line, Offset, Shift, Side, Triangle }
+
+pub data Ends { start: Anchor, end: Anchor }
+
+// A leg whose one joint is at the far corner of the triangle. Returns none if no beam is that long.
+pub fn leg_along(anchor: Anchor, heading: Triangle) -> Leg? {
+  Leg {
+    anchor,
+    line: Line { origin: anchor.point, heading },
+    joints: [try Offset.of(heading.length)],
+  }
+}
+
+// The ways from each end of a brace to its elbow.
+pub data Bend { from_start: Triangle, from_end: Triangle }
+
+// Lists the pairs of whole-number triangles that together cover the shift, straightest first.
+// `triangles` has all those that the longest spare beam can span.
+pub fn bends_across(shift: Shift, triangles: [Triangle], longest: Int) -> List<Bend> {
+  var bends = List<Bend>()
+  for from_start in triangles {
+    run = Side.of(from_start.shift.run - shift.run) else continue
+    rise = Side.of(from_start.shift.rise - shift.rise) else continue
+    back = Shift { run, rise }
+    if back.length_squared() > longest * longest or not is_useful_bend(from_start.shift, back) {
+      continue
+    }
+
+    bends.push(Bend { from_start, from_end: back.triangle() else continue })
+  }
+
+  bends.sorted_by(bend => bend.from_start.length + bend.from_end.length)
+}
+
+// An elbow has a slanted beam, and is bent, but no more sharply than a right angle.
+fn is_useful_bend(a: Shift, b: Shift) -> Bool {
+  (a.is_slanted() or b.is_slanted())
+    and not a.is_parallel(b)
+    and a.run * b.run + a.rise * b.rise <= 0
+}
+
+// Returns none if the elbow would be off the board, or if a beam would only lie along its member.
+pub fn Bend.route(self, ends: Ends) -> Route? {
+  if @from_start.shift.is_parallel(ends.start.along)
+      or @from_end.shift.is_parallel(ends.end.along) {
+    return none
+  }
+
+  _ = try ends.start.point.moved(@from_start.shift)
+  Route {
+    first: try leg_along(ends.start, @from_start),
+    second: try leg_along(ends.end, @from_end),
+  }
+}
