@@ -2,6 +2,7 @@
 
 import ./fitting { Anchor, Leg, Route }
 import ./grid { Line, Offset, Shift, Side, Triangle }
+import ./parts { BeamSize }
 
 pub data Ends { start: Anchor, end: Anchor }
 
@@ -54,4 +55,38 @@ pub fn Bend.route(self, ends: Ends) -> Route? {
     first: try leg_along(ends.start, @from_start),
     second: try leg_along(ends.end, @from_end),
   }
+}
+
+// Lists the ways to lap two beams along a straight line of that length, shortest beams first. Each
+// beam starts at its member, and they're pinned at the outermost holes that they share, which are
+// returned as distances from the start.
+pub fn laps_along(length: Offset, sizes: [BeamSize]) -> List<(Offset, Offset)> {
+  var laps = Set<(Offset, Offset)>()
+  for first in sizes {
+    for second in sizes {
+      var shared_holes = List<Offset>()
+      for offset in max(1, length - second.span())..=min(length - 1, first.span()) {
+        if offset % first.spacing.halves == 0 and (length - offset) % second.spacing.halves == 0 {
+          shared_holes.push(offset)
+        }
+      }
+
+      if shared_holes is [near, .., far] { laps.add((near, far)) }
+    }
+  }
+
+  laps.keys()
+}
+
+// `length` is the distance between the ends.
+pub fn splice_route(ends: Ends, length: Offset, near: Offset, far: Offset) -> Route {
+  Route {
+    first: leg_toward(ends.start, ends.end, [near, far]),
+    second: leg_toward(ends.end, ends.start, [length - far, length - near]),
+  }
+}
+
+fn leg_toward(anchor: Anchor, other: Anchor, take joints: List<Offset>) -> Leg {
+  line = Line.through(anchor.point, other.point) else panic("a splice is along a whole triangle")
+  Leg { anchor, line, joints }
 }

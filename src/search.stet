@@ -6,17 +6,23 @@ import ./beams { Layer }
 import ./brace { Brace }
 import ./fitting { Anchor, Route, fit_one, fit_two }
 import ./frame { Frame }
-import ./grid { Shift, Side, Triangle, triangles_up_to }
+import ./grid { Offset, Shift, Side, Triangle, triangles_up_to }
 import ./layers { layers_for_one, layers_for_two }
-import ./routes { Ends, bends_across, leg_along }
+import ./routes { Ends, bends_across, laps_along, leg_along, splice_route }
 import ./slope { Slope }
 
 // `start` and `end` are the members' positions among the frame's beams.
-pub data Request { start: Size, end: Size, slope: Slope, top: Size, every_place: Bool = false }
-  where start != end
+pub data Request {
+  start: Size,
+  end: Size,
+  slope: Slope,
+  top: Size,
+  every_place: Bool = false,
+  straight: Bool = false,
+} where start != end
 
 // In order of how many parts they take.
-pub type Kind = single | elbow
+pub type Kind = single | elbow | splice
 
 // `shift` is the way from the pin in the first member to the pin in the second.
 pub data Option { kind: Kind, shift: Shift, brace: Brace }
@@ -83,7 +89,12 @@ fn fit_on_any(frame: Frame, route: Route, plans: [(Layer, Layer)]) -> Brace? {
 }
 
 // What the search for two-beam braces works out just once.
-data Reach { longest: Side, triangles: List<Triangle>, elbow_layers: List<(Layer, Layer)> }
+data Reach {
+  longest: Side,
+  triangles: List<Triangle>,
+  elbow_layers: List<(Layer, Layer)>,
+  splice_layers: List<(Layer, Layer)>,
+}
 
 fn reach_of(frame: Frame, request: Request) -> Reach {
   longest = frame.spares.beam_sizes().last()?.span() else 0
@@ -93,6 +104,7 @@ fn reach_of(frame: Frame, request: Request) -> Reach {
     longest,
     triangles: triangles_up_to(longest),
     elbow_layers: layers_for_two(start, end, 1, frame.spares),
+    splice_layers: layers_for_two(start, end, 2, frame.spares),
   }
 }
 
@@ -108,12 +120,25 @@ fn find_elbow(frame: Frame, span: Span, reach: Reach) -> Brace? {
   none
 }
 
+fn find_splice(frame: Frame, span: Span, reach: Reach) -> Brace? {
+  length = try Offset.of(try span.shift.triangle()?.length)
+  for (near, far) in laps_along(length, frame.spares.beam_sizes()) {
+    for ends in span.places {
+      route = splice_route(ends, length, near, far)
+      if fit_on_any(frame, route, reach.splice_layers) is some(brace) { return brace }
+    }
+  }
+
+  none
+}
+
 fn find_brace(frame: Frame, kind: Kind, span: Span, reach: Reach) -> Brace? {
   claim if result is some(brace) { brace.suits(frame) }
 
   match kind {
     :single => find_single(frame, span)
     :elbow => find_elbow(frame, span, reach)
+    :splice => find_splice(frame, span, reach)
   }
 }
 
@@ -123,6 +148,8 @@ pub fn find_options(frame: Frame, request: Request) -> List<Option> {
   reach = reach_of(frame, request)
   var spans = ranked_spans(frame, request), options = List<Option>()
   for kind in Kind.all {
+    if request.straight and kind is :elbow { continue }
+
     for edit span in spans {
       if options.size >= request.top { return options }
       if span.has_single { continue }

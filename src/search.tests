@@ -103,3 +103,35 @@ test "an elbow's beam doesn't just lie along its member" {
       and elbow.y != 0
   }
 }
+
+test "two short beams are spliced into a long one, with two pins" {
+  frame = read_frame("{corner}\n{pins}\nspare 2 beams of 7 holes")
+  options = find_options(frame, Request { ..asking("3/4"), straight: true })
+  expect options.map(option => (option.kind, summary(option))) == [
+    (:single, "5-4: 7h@1 L3"),
+    (:single, "4-5: 7h@1 L3"),
+    (:splice, "9-7: 7h@1 L2, 7h@1 L1"),
+    (:splice, "7-9: 7h@1 L2, 7h@1 L1"),
+  ]
+  expect options[2].brace.pins()[1..3].map(pin => (Int(pin.from.number), Int(pin.to.number)))
+    == [(5, 7), (7, 5)]
+}
+
+test "beams that share only one hole aren't a splice" {
+  expect found([corner, pins, "spare 2 beams of 6 holes"], Request {
+    ..asking("3/4"),
+    straight: true,
+  }).size == 2
+}
+
+test "a plain beam and a half-step one splice into a 4.5-6-7.5 triangle" {
+  shifted = """
+    beam low: 2 holes, hole 1 at (0, 0), toward (1, 0), layer 1
+    beam high: 2 holes, hole 1 at (4.5, 6), toward (5, 6), layer 2
+    spare 1 beam of 6 holes
+    spare 1 beam of 8 half-step holes
+    """
+
+  expect found([shifted, pins], Request { ..asking("4/3"), straight: true })
+    == ["1-1: 8h@1 L2, 6h@1 L1"]
+}
