@@ -2,7 +2,7 @@
 
 import ./fitting { Anchor, Leg, Route }
 import ./grid { Line, Offset, Shift, Side, Triangle }
-import ./parts { BeamSize }
+import ./parts { BeamSize, Stock }
 
 pub data Ends { start: Anchor, end: Anchor }
 
@@ -57,25 +57,35 @@ pub fn Bend.route(self, ends: Ends) -> Route? {
   }
 }
 
-// Lists the ways to lap two beams along a straight line of that length, shortest beams first. Each
-// beam starts at its member, and they're pinned at the outermost holes that they share, which are
-// returned as distances from the start.
-pub fn laps_along(length: Offset, sizes: [BeamSize]) -> List<(Offset, Offset)> {
+// Lists where two spare beams that are lapped along a line of that length could be pinned together,
+// as distances from its start. Pins that are farther apart hold better, so those come first.
+pub fn laps_along(length: Offset, spares: Stock) -> List<(Offset, Offset)> {
+  sizes = spares.beam_sizes()
   var laps = Set<(Offset, Offset)>()
   for first in sizes {
     for second in sizes {
-      var shared_holes = List<Offset>()
-      for offset in max(1, length - second.span())..=min(length - 1, first.span()) {
-        if offset % first.spacing.halves == 0 and (length - offset) % second.spacing.halves == 0 {
-          shared_holes.push(offset)
-        }
-      }
+      if not spares.covers([:beam(first), :beam(second)]) { continue }
 
-      if shared_holes is [near, .., far] { laps.add((near, far)) }
+      holes = shared_holes(length, first, second)
+      for at, near in holes {
+        for far in holes[at + 1..] { laps.add((near, far)) }
+      }
     }
   }
 
-  laps.keys()
+  laps.keys().sorted_by(((near, far)) => near - far)
+}
+
+// Where both beams have a hole, if they reach as far as they can from opposite ends of the line.
+fn shared_holes(length: Offset, first: BeamSize, second: BeamSize) -> List<Offset> {
+  var holes = List<Offset>()
+  for offset in max(1, length - second.span())..=min(length - 1, first.span()) {
+    if offset % first.spacing.halves == 0 and (length - offset) % second.spacing.halves == 0 {
+      holes.push(offset)
+    }
+  }
+
+  holes
 }
 
 // `length` is the distance between the ends.

@@ -122,7 +122,7 @@ fn find_elbow(frame: Frame, span: Span, reach: Reach) -> Brace? {
 
 fn find_splice(frame: Frame, span: Span, reach: Reach) -> Brace? {
   length = try Offset.of(try span.shift.triangle()?.length)
-  for (near, far) in laps_along(length, frame.spares.beam_sizes()) {
+  for (near, far) in laps_along(length, frame.spares) {
     for ends in span.places {
       route = splice_route(ends, length, near, far)
       if fit_on_any(frame, route, reach.splice_layers) is some(brace) { return brace }

@@ -135,3 +135,18 @@ test "a plain beam and a half-step one splice into a 4.5-6-7.5 triangle" {
   expect found([shifted, pins], Request { ..asking("4/3"), straight: true })
     == ["1-1: 8h@1 L2, 6h@1 L1"]
 }
+
+test "a splice is still found when its beams can't lap as far as they reach" {
+  frame = """
+    beam b0 4 holes hole 1 at 1.5 1 toward 2 1 layer 2
+    beam b1 5 half-step holes hole 1 at 3 3 toward 1 4.5 layer 1
+    beam b2 4 holes hole 1 at 0 3.5 toward -2 5 layer 1
+    beam b3 4 holes hole 1 at 1 0 toward -1 1.5 layer 3
+    spare 1 beam of 6 half-step holes
+    spare 1 beam of 7 half-step holes
+    spare 1 beam of 4 holes
+    spare 4 pins of 2 layers
+    """
+
+  expect found([frame]).map(text => text.first_bytes(3)) == ["1-1", "4-1"]
+}
