@@ -16,7 +16,7 @@ pub data Request {
   start: Size,
   end: Size,
   slope: Slope,
-  top: Size,
+  top: Int,
   every_place: Bool = false,
   straight: Bool = false,
 } where start != end

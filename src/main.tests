@@ -1,0 +1,85 @@
+// These tests run the real main on a simulated machine.
+import server/scenarios { CommandResult, run_command }
+import ./helpers { corner }
+
+const stocked = """
+  {corner}
+  spare 2 beams of 7 holes
+  spare 4 pins of 2 layers
+  spare 1 pin of 3 layers
+  """
+
+fn with_tool(scene: fn()) {
+  files: [(Str, [u8])] = [
+    ("corner", stocked),
+    ("bare", corner),
+    ("bad", "\npin a"),
+    ("binary", [0xff]),
+  ]
+  scenarios.run(main, autostart: false, files: files, scene)
+}
+
+fn refusal(message: Str) -> CommandResult {
+  CommandResult { exit_code: 2, stderr: "braces: {message}\n" }
+}
+
+fn titles(arguments: Str) -> List<Text> {
+  run_command(arguments).stdout
+    .lines()
+    .filter_map(line => line.strip_prefix("Option ").map(rest => "{rest}"))
+}
+
+test "prints the best option, from a file or from standard input" with scenarios {
+  expected = """
+    Braces from base to mast, for a slope of 36.9°
+
+    Option 1: one beam, 3 parts
+      Slope: 36.9° falling from end to end, 0.0° off
+      Shape: a 3-4-5 triangle
+      Parts: 1 beam of 7 holes, 1 pin of 3 layers, 1 pin of 2 layers
+
+      beam brace1: 7 holes, hole 1 at (4, 0), toward (0, 3), layer 3
+      pin base 5 to brace1 1      # A at (4, 0), layers 1 to 3
+      pin mast 4 to brace1 6      # B at (0, 3), layers 2 to 3
+
+
+    """
+
+  with_tool(() => {
+    expect run_command("corner base mast --slope 3/4 --top 1") == CommandResult { stdout: expected }
+    expect run_command("- base mast -s 3/4 -n 1", input: stocked)
+      == CommandResult { stdout: expected }
+  })
+}
+
+test "the options choose what's listed" with scenarios {
+  with_tool(() => {
+    expect titles("corner base mast").size == 5
+    expect titles("corner base mast")[2] == "3: two beams with an elbow, 5 parts"
+    expect titles("corner base mast --straight")[2] == "3: two beams spliced in a line, 6 parts"
+    expect run_command("corner mast base --slope -3/4").stdout.contains("slope of 36.9° falling")
+  })
+}
+
+test "exits with 1 if nothing fits" with scenarios {
+  with_tool(() => {
+    expect run_command("bare base mast") == CommandResult {
+      exit_code: 1,
+      stdout: "No brace fits between base and mast with your spare parts.\n",
+    }
+  })
+}
+
+test "exits with 2 for bad input" with scenarios {
+  with_tool(() => {
+    expect run_command("none a b") == refusal("none: no such file or folder")
+    expect run_command("binary a b") == refusal("binary: it isn't UTF-8 text")
+    expect run_command("bad a b")
+      == refusal("bad: line 2: expected a line like \"pin base 1 to mast 1\"")
+    expect run_command("corner base boom") == refusal("the frame has no beam named boom")
+    expect run_command("corner base base") == refusal("name two different beams to join")
+    expect run_command("corner base mast -s 45")
+      == refusal("--slope has to be like 3/4, or an angle from 0deg to 90deg")
+    expect run_command("corner base mast --top 0").exit_code == 2
+  })
+}

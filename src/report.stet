@@ -1,0 +1,94 @@
+// Puts an option into words.
+
+import ./assembly { Hole, Pin }
+import ./beams { Beam }
+import ./brace { Brace }
+import ./frame { Frame }
+import ./grid { Triangle, steps_text }
+import ./parts { describe }
+import ./search { Kind, Option }
+import ./slope { Slope, degrees_text }
+
+table kind_text(kind: Kind) -> Str {
+  :single => "one beam"
+  :elbow  => "two beams with an elbow"
+  :splice => "two beams spliced in a line"
+}
+
+pub fn title(option: Option, rank: Int) -> Text {
+  "Option {rank}: {kind_text(option.kind)}, {option.brace.parts().size} parts"
+}
+
+// The letter that marks one of a brace's pins in the drawings.
+pub fn pin_letter(position: Size) -> Char { ['A', 'B', 'C', 'D'][position] }
+
+fn triangle_text(triangle: Triangle) -> Text {
+  length = steps_text(triangle.length)
+  (run, rise) = (triangle.shift.run.abs(), triangle.shift.rise.abs())
+  if rise == 0 { return "a level run of {length}" }
+  if run == 0 { return "an upright run of {length}" }
+  "a {steps_text(min(run, rise))}-{steps_text(max(run, rise))}-{length} triangle"
+}
+
+pub fn facts(option: Option, wanted: Slope) -> List<Text> {
+  shapes = option.brace.beams().map(beam => triangle_text(beam.line.heading))
+  is_elbow = option.kind is :elbow
+  var lines: List<Text> = [
+    "Slope: {Slope.of(option.shift)} from end to end, {degrees_text(wanted.miss(option.shift))} off",
+    "Shape: {if is_elbow { shapes.join(", then ") } else { shapes[0] }}",
+    "Parts: {describe(option.brace.parts())}",
+  ]
+
+  if is_elbow {
+    lines.push("The elbow at B is a hinge, so this won't stiffen the frame by itself.")
+  }
+
+  lines
+}
+
+// The names of all the beams, with unused ones for the brace's.
+fn names_with(frame: Frame, brace: Brace) -> List<Text> {
+  var names = frame.names, number = 1
+  for _ in brace.beams() {
+    while names.has("brace{number}") { number += 1 }
+    names.push("brace{number}")
+  }
+
+  names
+}
+
+fn beam_line(name: Str, beam: Beam) -> Text {
+  origin = beam.line.origin
+  target = origin.moved(beam.line.heading.shift) else panic("a leg points at a place on the board")
+  "beam {name}: {beam.size.holes} {beam.size.spacing.noun}, hole {beam.origin_hole} at {origin}, toward {target}, layer {beam.layer}"
+}
+
+fn hole_text(names: [Text], hole: Hole) -> Text { "{names[hole.beam]} {hole.number}" }
+
+fn pin_note(pin: Pin, position: Size) -> Text {
+  place = if pin.shaft.spot().point() is some(point) { " at {point}" } else { "" }
+  "{pin_letter(position)}{place}, layers {pin.shaft.low} to {pin.shaft.high}"
+}
+
+// How to build the brace, as lines that can be added to the frame's file.
+pub fn build_lines(frame: Frame, brace: Brace) -> List<Text> {
+  names = names_with(frame, brace)
+  var lines = List<Text>()
+  for at, beam in brace.beams() { lines.push(beam_line(names[brace.frame_beams + at], beam)) }
+  for at, pin in brace.pins() {
+    line = "pin {hole_text(names, pin.from)} to {hole_text(names, pin.to)}"
+    lines.push("{line.pad_end(26)}  # {pin_note(pin, at)}")
+  }
+
+  lines
+}
+
+pub fn option_text(frame: Frame, option: Option, rank: Int, wanted: Slope) -> Text {
+  var text = "{title(option, rank)}\n"
+  for paragraph in [facts(option, wanted), build_lines(frame, option.brace)] {
+    for line in paragraph { text.add("  {line}\n") }
+    text.add("\n")
+  }
+
+  text
+}

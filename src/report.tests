@@ -1,0 +1,37 @@
+import ./frame { read_frame }
+import ./helpers { corner }
+import ./search { Request, find_options }
+
+const wanted = Slope { steepness: 45_000_000, lean: :either }
+
+test "every option's lines read back as the very same beams and pins" {
+  text = """
+    {corner}
+    beam brace1: 2 holes, hole 1 at (9, 9), toward (9, 10), layer 1
+    spare 2 beams of 7 holes
+    spare 1 beam of 12 half-step holes
+    spare 4 pins of 2 layers
+    spare 1 pin of 3 layers
+    """
+
+  frame = read_frame(text)
+  options = find_options(frame, Request { start: 0, end: 1, slope: wanted, top: 1000 })
+  expect Kind.all.all(kind => options.any(option => option.kind == kind))
+  for option in options {
+    built = read_frame("{text}\n{build_lines(frame, option.brace).join("\n")}").assembly
+    expect built.beams == option.brace.assembly.beams
+    expect built.pins == option.brace.assembly.pins
+  }
+}
+
+test "an elbow comes with both its triangles and a warning" {
+  frame = read_frame("{corner}\nspare 2 beams of 6 holes\nspare 3 pins of 2 layers")
+  options = find_options(frame, Request { start: 0, end: 1, slope: wanted, top: 1 })
+  expect option_text(frame, options[0], 1, wanted).lines().first_items(5) == [
+    "Option 1: two beams with an elbow, 5 parts",
+    "  Slope: 45.0° falling from end to end, 0.0° off",
+    "  Shape: a 3-4-5 triangle, then a 3-4-5 triangle",
+    "  Parts: 2 beams of 6 holes, 3 pins of 2 layers",
+    "  The elbow at B is a hinge, so this won't stiffen the frame by itself.",
+  ]
+}
