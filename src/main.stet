@@ -6,6 +6,7 @@ import system
 import ./frame { BadLine, Frame, read_frame }
 import ./report { option_text }
 import ./search { Request, find_options }
+import ./sketch { legend }
 import ./slope { parse_slope }
 
 // Finds diagonal braces between two beams of a frame, whose holes line up exactly.
@@ -78,7 +79,9 @@ fn run(options: Options) -> u8 {
     return exit_nothing_fits
   }
 
-  print("Braces from {options.first} to {options.second}, for a slope of {request.slope}\n\n")
+  print(
+    "Braces from {options.first} to {options.second}, for a slope of {request.slope}\n{legend}\n\n"
+  )
   for at, option in found { print(option_text(frame, option, at + 1, request.slope)) }
 
   0

@@ -7,7 +7,9 @@ import ./frame { Frame }
 import ./grid { Triangle, steps_text }
 import ./parts { describe }
 import ./search { Kind, Option }
+import ./sketch { sketch }
 import ./slope { Slope, degrees_text }
+import ./view { pin_letter }
 
 table kind_text(kind: Kind) -> Str {
   :single => "one beam"
@@ -18,9 +20,6 @@ table kind_text(kind: Kind) -> Str {
 pub fn title(option: Option, rank: Int) -> Text {
   "Option {rank}: {kind_text(option.kind)}, {option.brace.parts().size} parts"
 }
-
-// The letter that marks one of a brace's pins in the drawings.
-pub fn pin_letter(position: Size) -> Char { ['A', 'B', 'C', 'D'][position] }
 
 fn triangle_text(triangle: Triangle) -> Text {
   length = steps_text(triangle.length)
@@ -85,7 +84,7 @@ pub fn build_lines(frame: Frame, brace: Brace) -> List<Text> {
 
 pub fn option_text(frame: Frame, option: Option, rank: Int, wanted: Slope) -> Text {
   var text = "{title(option, rank)}\n"
-  for paragraph in [facts(option, wanted), build_lines(frame, option.brace)] {
+  for paragraph in [facts(option, wanted), sketch(option.brace), build_lines(frame, option.brace)] {
     for line in paragraph { text.add("  {line}\n") }
     text.add("\n")
   }

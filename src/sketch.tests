@@ -1,0 +1,46 @@
+import ./frame { read_frame }
+import ./search { Request, find_options }
+import ./slope { Slope }
+
+fn best_sketch(text: Str) -> List<Text> {
+  slope = Slope { steepness: 45_000_000, lean: :either }
+  options =
+    find_options(read_frame(text), Request { start: 0, end: 1, slope, top: 1, straight: true })
+  sketch(options[0].brace)
+}
+
+test "draws a splice on a slanted member" {
+  lines = best_sketch("""
+    beam base: 7 holes, hole 1 at (0, 0), toward (1, 0), layer 1
+    beam ramp: 6 holes, hole 1 at (0, 0), toward (3, 4), layer 2
+    pin base 1 to ramp 1
+    spare 2 beams of 4 holes
+    spare 1 beam of 5 holes
+    spare 4 pins of 2 layers
+    """)
+
+  expect lines.join("\n") == """
+    4  ·   ·   ·   D▄  ·   ·   ·
+                 // ██
+    3  ·   ·   //o · ▀█▄   ·   ·
+              o        █C
+    2  ·   · / ·   ·   ·▀█▄·   ·
+            o             ██
+    1  · o//   ·   ·   ·   ▀█B ·
+        //                   ██
+    0  *───o───o───o───o───o──▀A
+       0   1   2   3   4   5   6
+    """
+}
+
+test "a large brace far from the origin is shrunk to fit a terminal" {
+  lines = best_sketch("""
+    beam base: 200 holes, hole 1 at (-9000, -50), toward (0, -50), layer 1
+    beam mast: 200 holes, hole 2 at (-9001, -49), toward (-9001, 0), layer 1
+    spare 1 beam of 300 holes
+    spare 2 pins of 2 layers
+    """)
+
+  expect lines.size <= 50 and lines.all(line => line.char_count() <= 104)
+  expect ["A", "B"].all(letter => lines.any(line => line.contains(letter)))
+}
