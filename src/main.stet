@@ -1,4 +1,4 @@
-// braces FRAME MEMBER MEMBER [--slope SLOPE] [--top N] [--straight] [--every-place]
+// braces FRAME MEMBER MEMBER [--slope SLOPE] [--top N] [--straight] [--every-place] [--svg FILE]
 
 import cli
 import io
@@ -6,6 +6,7 @@ import system
 import ./frame { BadLine, Frame, read_frame }
 import ./report { option_text }
 import ./search { Request, find_options }
+import ./sheet { sheet }
 import ./sketch { legend }
 import ./slope { parse_slope }
 
@@ -18,6 +19,7 @@ data Options {
   top: Top = 5,           // how many options to show
   straight: Bool,         // leave out elbows
   every_place: Bool,      // also show the same brace at other holes
+  svg: cli.File?,         // also draw the options to scale in this file
 }
 
 Options is cli.Cli {
@@ -25,7 +27,8 @@ Options is cli.Cli {
   first as "FIRST",
   second as "SECOND",
   slope as "-s --slope SLOPE",
-  top as "-n --top N"
+  top as "-n --top N",
+  svg as "--svg FILE"
 }
 
 type Top = Int where it >= 1
@@ -70,6 +73,14 @@ fn print(text: Str) {
   io.write_stdout(text) catch e { fail Failure.write_failed("the output is incomplete: {e}") }
 }
 
+fn save_sheet(out: Path, frame_file: Path?, svg: Str) {
+  if frame_file is some(input) and io.is_same_file(input, out) {
+    fail Failure.bad_input("--svg names the frame's own file")
+  }
+
+  io.save_or_print(out, add => add(svg))
+}
+
 fn run(options: Options) -> u8 {
   frame = load_frame(options.frame)
   request = request_for(frame, options)
@@ -77,6 +88,12 @@ fn run(options: Options) -> u8 {
   if found.is_empty() {
     print("No brace fits between {options.first} and {options.second} with your spare parts.\n")
     return exit_nothing_fits
+  }
+
+  if options.svg is some(out) {
+    save_sheet(out.path(), options.frame.path(), sheet(frame, request, found)) catch io.Error(e) {
+      fail Failure.write_failed("{out.text()}: {e.reason}")
+    }
   }
 
   print(

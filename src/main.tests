@@ -1,5 +1,5 @@
 // These tests run the real main on a simulated machine.
-import server/scenarios { CommandResult, run_command }
+import server/scenarios { CommandResult, read_file, run_command }
 import ./helpers { corner }
 
 const stocked = """
@@ -101,5 +101,19 @@ test "exits with 2 for bad input" with scenarios {
     expect run_command("corner base mast -s 45")
       == refusal("--slope has to be like 3/4, or an angle from 0deg to 90deg")
     expect run_command("corner base mast --top 0").exit_code == 2
+  })
+}
+
+test "--svg saves a sheet as well, but never over the frame" with scenarios {
+  with_tool(() => {
+    expect run_command("corner base mast --svg out.svg") == run_command("corner base mast")
+    expect read_file("out.svg") is some(svg)
+      and svg.starts_with("<svg")
+      and svg.count("Option ") == 5
+
+    expect run_command("corner base mast --svg ./corner")
+      == refusal("--svg names the frame's own file")
+    expect read_file("corner") == stocked
+    expect run_command("corner base mast --svg none/out.svg").exit_code == 3
   })
 }

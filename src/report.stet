@@ -46,7 +46,7 @@ pub fn facts(option: Option, wanted: Slope) -> List<Text> {
 }
 
 // The names of all the beams, with unused ones for the brace's.
-fn names_with(frame: Frame, brace: Brace) -> List<Text> {
+pub fn names_with(frame: Frame, brace: Brace) -> List<Text> {
   var names = frame.names, number = 1
   for _ in brace.beams() {
     while names.has("brace{number}") { number += 1 }

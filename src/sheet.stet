@@ -1,0 +1,160 @@
+// Draws the options to scale on one SVG sheet, with the beams stacked in their real order.
+
+import markup
+import ./beams { Beam }
+import ./brace { Brace }
+import ./frame { Frame }
+import ./report { build_lines, facts, names_with, title }
+import ./search { Option, Request }
+import ./view { Place, Window, ends_of, pin_letter, place_of, window_around }
+
+// These are in pixels.
+const sheet_width = 920
+const padding = 24
+const mark_spacing = 32
+const line_height = 20
+
+const board_color = "#f4ead8"
+const bystander_color = "#a9afb6"
+const member_colors: [Str] = ["#4f86c6", "#8b72be"]
+const brace_colors: [Str] = ["#f08a24", "#3fae6b"]
+
+fn pixels(number: F64) -> Text { number.to_fixed(1) }
+
+// Turns places in a window into pixels.
+type Board { window: Window }
+
+fn Board.step(self) -> F64 { F64(mark_spacing) / F64(@window.stride) }
+
+// The board has a border of one mark around the window.
+fn Board.width(self) -> Int {
+  ((@window.right - @window.left) / @window.stride + 2) * mark_spacing
+}
+
+fn Board.height(self) -> Int {
+  ((@window.top - @window.bottom) / @window.stride + 2) * mark_spacing
+}
+
+fn Board.x(self, place: Place) -> Text {
+  pixels((place.x - F64(@window.left - @window.stride)) * @step())
+}
+
+fn Board.y(self, place: Place) -> Text {
+  pixels((F64(@window.top + @window.stride) - place.y) * @step())
+}
+
+fn Board.dot(self, place: Place, radius: F64, color: Str) -> Html {
+  "<circle cx='{@x(place)}' cy='{@y(place)}' r='{pixels(radius)}' fill='{color}'/>"
+}
+
+fn Board.stroke(self, beam: Beam, steps_wide: F64, color: Str) -> Html {
+  (first, last) = ends_of(beam)
+  """
+    <line x1='{@x(first)}' y1='{@y(first)}' x2='{@x(last)}' y2='{@y(last)}'
+      stroke='{color}' stroke-width='{pixels(steps_wide * @step())}' stroke-linecap='round'/>
+    """
+}
+
+fn beam_shape(board: Board, beam: Beam, color: Str) -> Html {
+  var shapes: List<Html> = [board.stroke(beam, 0.92, "#39424c"), board.stroke(beam, 0.84, color)]
+  for hole in 1..=beam.size.holes {
+    shapes.push(board.dot(place_of(beam.spot(hole)), 0.19 * board.step(), "#ffffff"))
+  }
+
+  "<g opacity='0.92'>{shapes}</g>"
+}
+
+fn color_of(brace: Brace, request: Request, position: Size) -> Str {
+  if position >= brace.frame_beams { return brace_colors[position - brace.frame_beams] }
+  if [request.start, request.end].find(position) is some(member) { return member_colors[member] }
+  bystander_color
+}
+
+fn pegboard(board: Board) -> List<Html> {
+  var shapes: List<Html> = [
+    "<rect width='{board.width()}' height='{board.height()}' rx='8' fill='{board_color}'/>",
+  ]
+  window = board.window
+  for x in window.left..=window.right by window.stride {
+    for y in window.bottom..=window.top by window.stride {
+      shapes.push(board.dot(Place { x: F64(x), y: F64(y) }, 2.5, "#c9b793"))
+    }
+  }
+
+  shapes
+}
+
+fn picture(board: Board, brace: Brace, request: Request) -> Html {
+  beams = brace.assembly.beams
+  var shapes = pegboard(board)
+  for position in List.filled_by(beams.size, at => at).sorted_by(at => beams[at].layer) {
+    shapes.push(beam_shape(board, beams[position], color_of(brace, request, position)))
+  }
+
+  for pin in brace.assembly.pins[..brace.frame_pins] {
+    shapes.push(board.dot(place_of(pin.shaft.spot()), 0.22 * board.step(), "#39424c"))
+  }
+
+  for at, pin in brace.pins() {
+    place = place_of(pin.shaft.spot())
+    letter = "{pin_letter(at)}"
+    shapes.push(board.dot(place, 9.0, "#b3202c"))
+    shapes.push("""
+      <text x='{board.x(place)}' y='{board.y(place)}' dy='4' text-anchor='middle'
+        font-size='12' font-weight='bold' fill='white'>{letter}</text>
+      """)
+  }
+
+  Html.join(shapes)
+}
+
+// Collects what's on the sheet, from the top down.
+type Sheet { items: List<Html> = [], height: Int = padding }
+
+fn Sheet.add(edit self, height: Int, item: Html) {
+  @items.push("<g transform='translate({padding} {@height})'>{item}</g>\n")
+  @height += height
+}
+
+fn Sheet.add_option(edit self, frame: Frame, request: Request, option: Option, rank: Int) {
+  @add(28, "<text y='18' font-size='18' font-weight='bold'>{title(option, rank)}</text>")
+  for line in facts(option, request.slope) { @add(line_height, "<text y='14'>{line}</text>") }
+
+  // The inner svg cuts off the parts of the frame that are outside the window.
+  brace = option.brace
+  board = Board { window: window_around(brace) }
+  @add(
+    board.height() + line_height,
+    "<svg y='8' width='{board.width()}' height='{board.height()}'>{picture(board, brace, request)}</svg>",
+  )
+
+  for position, name in names_with(frame, brace) {
+    color = color_of(brace, request, position)
+    if color == bystander_color { continue }
+    @add(line_height, """
+      <circle cx='7' cy='9' r='7' fill='{color}'/>
+      <text x='22' y='14'>{name}, on layer {brace.assembly.beams[position].layer}</text>
+      """)
+  }
+
+  for line in build_lines(frame, brace) {
+    @add(line_height, "<text y='22' font-family='monospace' font-size='13'>{line}</text>")
+  }
+
+  @height += 2 * padding
+}
+
+pub fn sheet(frame: Frame, request: Request, options: [Option]) -> Text {
+  var page = Sheet {}
+  for at, option in options { page.add_option(frame, request, option, at + 1) }
+
+  svg: Html = """
+    <svg xmlns='http://www.w3.org/2000/svg' width='{sheet_width}' height='{page.height}'
+      viewBox='0 0 {sheet_width} {page.height}' font-family='sans-serif' font-size='14' fill='#20262c'>
+    <rect width='100%' height='100%' fill='white'/>
+    {page.items}</svg>
+
+    """
+
+  svg.xml()
+}

@@ -1,0 +1,34 @@
+import ./frame { read_frame }
+import ./search { find_options }
+import ./slope { Slope }
+
+// The base is above the mast, though it's listed first, and the brace goes under both.
+fn drawn() -> Text {
+  frame = read_frame("""
+    beam <base>&: 5 holes, hole 1 at (0, 0), toward (1, 0), layer 3
+    beam mast: 4 holes, hole 1 at (0, 0), toward (0, 1), layer 2
+    spare 1 beam of 6 holes
+    spare 1 pin of 2 layers
+    spare 1 pin of 3 layers
+    """)
+
+  request = Request { start: 0, end: 1, slope: Slope { steepness: 0, lean: :either }, top: 5 }
+  sheet(frame, request, find_options(frame, request))
+}
+
+test "beams are painted from the lowest layer up" {
+  svg = drawn()
+  order =
+    [brace_colors[0], member_colors[1], member_colors[0]].filter_map(color => svg.find_bytes(color))
+  expect order.size == 3 and order.is_sorted()
+}
+
+test "pins are drawn where they go" {
+  // (0, 3) is the window's top left corner, and (4, 0) is its bottom right one.
+  expect drawn().contains("<circle cx='160.0' cy='128.0' r='9.0'")
+  expect drawn().contains("<circle cx='32.0' cy='32.0' r='9.0'")
+}
+
+test "a beam's name can't add markup" {
+  expect drawn().contains("&lt;base&gt;&amp;, on layer 3") and not drawn().contains("<base>")
+}
