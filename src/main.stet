@@ -3,7 +3,9 @@
 import cli
 import io
 import system
+import ./advice { parts_to_get }
 import ./frame { BadLine, Frame, read_frame }
+import ./parts { describe }
 import ./report { option_text }
 import ./search { Request, find_options }
 import ./sheet { sheet }
@@ -87,6 +89,10 @@ fn run(options: Options) -> u8 {
   found = find_options(frame, request)
   if found.is_empty() {
     print("No brace fits between {options.first} and {options.second} with your spare parts.\n")
+    if parts_to_get(frame, request) is some(parts) {
+      print("One would fit if you also had {describe(parts)}.\n")
+    }
+
     return exit_nothing_fits
   }
 

@@ -81,11 +81,12 @@ test "the options choose what's listed" with scenarios {
   })
 }
 
-test "exits with 1 if nothing fits" with scenarios {
+test "exits with 1 if nothing fits, and says what would help" with scenarios {
   with_tool(() => {
     expect run_command("bare base mast") == CommandResult {
       exit_code: 1,
-      stdout: "No brace fits between base and mast with your spare parts.\n",
+      stdout: "No brace fits between base and mast with your spare parts.\n"
+        + "One would fit if you also had 1 beam of 11 holes, 1 pin of 3 layers, 1 pin of 2 layers.\n",
     }
   })
 }

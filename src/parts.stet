@@ -35,6 +35,16 @@ pub fn Stock.covers(self, parts: [Part]) -> Bool {
   parts.all(part => parts.count(other => other == part) <= @count(part))
 }
 
+// The pieces that are left once the stock has run out.
+pub fn Stock.shortfall(self, parts: [Part]) -> List<Part> {
+  var missing = List<Part>()
+  for at, part in parts {
+    if parts[..at].count(other => other == part) >= @count(part) { missing.push(part) }
+  }
+
+  missing
+}
+
 // The beams in stock, shortest first. Of two that are as long, the one with fewer holes is first.
 pub fn Stock.beam_sizes(self) -> List<BeamSize> {
   sizes =

@@ -162,3 +162,11 @@ pub fn find_options(frame: Frame, request: Request) -> List<Option> {
 
   options
 }
+
+pub fn best_single(frame: Frame, request: Request) -> Brace? {
+  for span in ranked_spans(frame, request) {
+    if find_single(frame, span) is some(brace) { return brace }
+  }
+
+  none
+}

@@ -1,0 +1,39 @@
+// When nothing fits, looks for a few more parts that would allow a one-beam brace.
+
+import ./frame { Frame }
+import ./grid { halves_per_step }
+import ./parts { BeamSize, Part, Spacing, Stock }
+import ./search { Request, best_single }
+
+// Longer parts than these are hard to come by, so they aren't suggested.
+const longest_beam_steps = 40
+const longest_pin = 6
+
+fn with_pins(take stock: Stock) -> Stock {
+  for layers in 2..=longest_pin { stock.set(:pin(layers), 2) }
+  stock
+}
+
+fn with_beams(take stock: Stock, spacing: Spacing) -> Stock {
+  for holes in 2..=1 + longest_beam_steps * halves_per_step / spacing.halves {
+    stock.set(:beam(BeamSize { holes, spacing }), 1)
+  }
+
+  stock
+}
+
+// Returns the pieces to get. It tries pins alone first, and beams with half-step holes last, since
+// not every kit has those.
+pub fn parts_to_get(frame: Frame, request: Request) -> List<Part>? {
+  var stocks: List<Stock> = [with_pins(frame.spares)]
+  for spacing in Spacing.all {
+    stocks.extend([with_beams(frame.spares, spacing), with_pins(with_beams(frame.spares, spacing))])
+  }
+
+  for spares in stocks {
+    brace = best_single(Frame { ..frame, spares }, request) else continue
+    return frame.spares.shortfall(brace.parts())
+  }
+
+  none
+}
