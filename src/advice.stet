@@ -9,12 +9,14 @@ import ./search { Request, best_single }
 const longest_beam_steps = 40
 const longest_pin = 6
 
-fn with_pins(take stock: Stock) -> Stock {
+fn with_pins(spares: Stock) -> Stock {
+  var stock = spares
   for layers in 2..=longest_pin { stock.set(:pin(layers), 2) }
   stock
 }
 
-fn with_beams(take stock: Stock, spacing: Spacing) -> Stock {
+fn with_beams(spares: Stock, spacing: Spacing) -> Stock {
+  var stock = spares
   for holes in 2..=1 + longest_beam_steps * halves_per_step / spacing.halves {
     stock.set(:beam(BeamSize { holes, spacing }), 1)
   }
@@ -30,8 +32,10 @@ pub fn parts_to_get(frame: Frame, request: Request) -> List<Part>? {
     stocks.extend([with_beams(frame.spares, spacing), with_pins(with_beams(frame.spares, spacing))])
   }
 
-  for spares in stocks {
-    brace = best_single(Frame { ..frame, spares }, request) else continue
+  var imagined = copy frame
+  for spares in take stocks {
+    imagined.spares = spares
+    brace = best_single(imagined, request) else continue
     return frame.spares.shortfall(brace.parts())
   }
 
