@@ -3,8 +3,9 @@
 import ./assembly { Assembly, Hole }
 import ./beams { Beam, HoleNumber, Layer, Shaft }
 import ./brace { Brace, attach }
+import ./clearance { Segment, are_apart }
 import ./frame { Frame }
-import ./grid { Line, Offset, Point, Shift }
+import ./grid { Line, Offset, Point, Shift, halves_per_step }
 import ./parts { BeamSize }
 
 // A member's hole that's on the grid, where a brace could be pinned. `along` is the member's
@@ -21,7 +22,7 @@ fn Leg.anchor_shaft(self, layer: Layer) -> Shaft { Shaft.between(@line, 0, @anch
 
 // A new pin touches none of the frame's beams but its own member. It doesn't even pass through a
 // hole, since that would fasten a beam that the student didn't name.
-fn has_room_for_pin(frame: Assembly, shaft: Shaft, member: Size?) -> Bool {
+pub fn has_room_for_pin(frame: Assembly, shaft: Shaft, member: Size?) -> Bool {
   for position, beam in frame.beams {
     if position != member and beam.meets(shaft) { return false }
   }
@@ -50,8 +51,18 @@ fn place(frame: Assembly, leg: Leg, size: BeamSize, layer: Layer, passing: Shaft
   none
 }
 
+// Whether something lies across the part of the leg that any beam would have to cover.
+fn is_cut_off(frame: Assembly, leg: Leg, layer: Layer) -> Bool {
+  needed = Segment { line: leg.line, start: 0, end: leg.reach() }
+  frame.beams.any(
+    beam => beam.layer == layer and not are_apart(beam.middle(), needed, halves_per_step)
+  )
+}
+
 // Places the two shortest sizes that will do. The second is for when the other leg needs the first.
 fn shortest_beams(frame: Frame, leg: Leg, layer: Layer, passing: Shaft?) -> List<Beam> {
+  if is_cut_off(frame.assembly, leg, layer) { return [] }
+
   var beams = List<Beam>()
   for size in frame.spares.beam_sizes() {
     beams.push(place(frame.assembly, leg, size, layer, passing) else continue)

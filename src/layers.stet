@@ -6,7 +6,7 @@ import ./parts { Part, Stock }
 
 fn pin_between(one: Layer, other: Layer) -> Part { :pin((one - other).abs() + 1) }
 
-fn layers_reached_from(layer: Layer, spares: Stock) -> List<Layer> {
+pub fn layers_reached_from(layer: Layer, spares: Stock) -> List<Layer> {
   spares.pin_lengths().flat_map(length => {
     [layer - (length - 1), layer + (length - 1)].filter_map(reached => Layer.of(reached))
   })

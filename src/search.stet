@@ -2,12 +2,12 @@
 // shift between its ends, so they're tried in order of rank, until there are enough.
 
 import ./assembly { Hole }
-import ./beams { Layer }
+import ./beams { Layer, Shaft }
 import ./brace { Brace }
-import ./fitting { Anchor, Route, fit_one, fit_two }
+import ./fitting { Anchor, Route, fit_one, fit_two, has_room_for_pin }
 import ./frame { Frame }
 import ./grid { Offset, Shift, Side, Triangle, triangles_up_to }
-import ./layers { layers_for_one, layers_for_two }
+import ./layers { layers_for_one, layers_for_two, layers_reached_from }
 import ./routes { Ends, bends_across, laps_along, leg_along, splice_route }
 import ./slope { Slope }
 
@@ -31,11 +31,16 @@ pub data Option { kind: Kind, shift: Shift, brace: Brace }
 // one beam will do, two aren't offered.
 data Span { shift: Shift, places: List<Ends>, has_single: Bool = false }
 
+// The member's holes that are on the grid, and have room for one of the spare pins.
 fn anchors_of(frame: Frame, member: Size) -> List<Anchor> {
   beam = frame.assembly.beams[member]
+  layers = layers_reached_from(beam.layer, frame.spares)
   var anchors = List<Anchor>()
   for number in 1..=beam.size.holes {
     point = beam.spot(number).point() else continue
+    shafts = layers.map(layer => Shaft.between(beam.line, beam.offset(number), beam.layer, layer))
+    if not shafts.any(shaft => has_room_for_pin(frame.assembly, shaft, member)) { continue }
+
     hole = Hole { beam: member, number }
     anchors.push(Anchor { hole, point, layer: beam.layer, along: beam.line.heading.shift })
   }
