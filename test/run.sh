@@ -1,0 +1,28 @@
+#!/bin/sh
+# Braces a corner twice with the built program, adding the first brace to the frame in between.
+set -eu
+
+cat > frame <<'END'
+beam base: 11 holes, hole 1 at (0, 0), toward (10, 0), layer 1
+beam mast: 9 holes, hole 1 at (0, 0), toward (0, 8), layer 2
+pin base 1 to mast 1
+spare 1 beam of 11 holes
+spare 1 pin of 2 layers
+spare 1 pin of 3 layers
+END
+
+"$PROGRAM" frame base mast --slope 3/4 --top 1 --svg first.svg > first
+grep -q 'Shape: a 6-8-10 triangle' first
+grep -q '</svg>' first.svg
+
+# The holes that the first brace took aren't offered again.
+grep -E '^  (beam|pin) ' first >> frame
+"$PROGRAM" - base mast --slope 3/4 --top 100 < frame > second
+grep -q 'pin base 5 to brace2' second
+if grep -E 'pin (base 9|mast 7) ' second; then exit 1; fi
+
+# With no spares, it exits with 1.
+code=0
+grep -v spare frame | "$PROGRAM" - base mast > third || code=$?
+[ "$code" = 1 ]
+grep -q 'One would fit if you also had' third
