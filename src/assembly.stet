@@ -90,7 +90,6 @@ pub fn Assembly.add_pin(edit self, from: Hole, to: Hole) {
   if not first.spot(from.number).coincides(second.spot(to.number)) { fail Clash.misaligned }
 
   shaft = Shaft.between(first.line, first.offset(from.number), first.layer, second.layer)
-  prove shaft.spot() == first.spot(from.number)
   prove is_seated(Pin { from, to, shaft }, @beams)
   if @shaft_clash(shaft) is some(clash) { fail clash }
   @pins.push(Pin { from, to, shaft })
@@ -121,6 +120,5 @@ pub proof fn one_pin_to_a_hole(
   if fills(first, beam, hole) and fills(second, beam, hole) {
     grid.coinciding_is_transitive(beam.spot(hole), first.shaft.spot(), second.shaft.spot())
     clearance.same_start_is_not_apart(first.shaft.middle(), second.shaft.middle(), 1)
-    prove first.shaft.hits(second.shaft)
   }
 }

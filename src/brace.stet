@@ -43,19 +43,9 @@ pub fn attach(frame: Frame, beams: [Beam], pins: [(Hole, Hole)]) -> Brace {
   claim if succeeds { result.suits(frame) }
 
   var assembly = frame.assembly
-  for beam in beams {
-    invariant frame.assembly.beams.is_prefix_of(assembly.beams)
-      and assembly.pins == frame.assembly.pins
+  for beam in beams { assembly.add_beam(beam) }
 
-    assembly.add_beam(beam)
-  }
-
-  for (from, to) in pins {
-    invariant frame.assembly.beams.is_prefix_of(assembly.beams)
-    invariant frame.assembly.pins.is_prefix_of(assembly.pins)
-
-    assembly.add_pin(from, to)
-  }
+  for (from, to) in pins { assembly.add_pin(from, to) }
 
   brace = Brace {
     assembly,

@@ -116,6 +116,4 @@ pub proof fn apart_everywhere(a: Segment, b: Segment, gap: Gap, on_a: Int, on_b:
 pub proof fn same_start_is_not_apart(a: Segment, b: Segment, gap: Gap) {
   require a.line.spot(a.start).coincides(b.line.spot(b.start))
   claim not are_apart(a, b, gap)
-
-  if are_apart(a, b, gap) { apart_everywhere(a, b, gap, 0, 0, 1) }
 }

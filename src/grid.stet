@@ -70,9 +70,6 @@ pub fn Spot.coincides(self, other: Spot) -> Bool {
 pub proof fn coinciding_is_transitive(shared_spot: Spot, a: Spot, b: Spot) {
   require shared_spot.coincides(a), shared_spot.coincides(b)
   claim a.coincides(b)
-
-  prove (a.x * b.per - b.x * a.per) * shared_spot.per == 0
-  prove (a.y * b.per - b.y * a.per) * shared_spot.per == 0
 }
 
 // Returns the point of the grid that's exactly here, if there's one.

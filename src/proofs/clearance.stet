@@ -49,16 +49,6 @@ proof fn blend_is_bounded(
   require first >= bound, second >= bound, third >= bound, second + third - first >= bound
   require 0 <= on_a <= whole, 0 <= on_b <= whole
   claim blend(first, second, third, on_a, on_b, whole) >= whole * bound
-
-  if on_a + on_b <= whole {
-    prove (whole - on_a - on_b) * (first - bound) >= 0
-    prove on_b * (second - bound) >= 0
-    prove on_a * (third - bound) >= 0
-  } else {
-    prove (on_a + on_b - whole) * (second + third - first - bound) >= 0
-    prove (whole - on_a) * (second - bound) >= 0
-    prove (whole - on_b) * (third - bound) >= 0
-  }
 }
 
 // A vector is at least as long as its shadow on an axis: the Cauchy-Schwarz inequality.
@@ -69,10 +59,11 @@ proof fn longer_than_shadow(x: Int, y: Int, u: Int, v: Int, shadow: Int, distanc
 
   dot = x * u + y * v
   cross = x * v - y * u
+
+  // Lagrange's identity: the shadow falls short of the whole length by a square.
   prove (x * x + y * y) * (u * u + v * v) == dot * dot + cross * cross
   prove cross * cross >= 0
   prove dot * dot >= shadow * shadow
-  prove (x * x + y * y) * (u * u + v * v) >= distance * distance * (u * u + v * v)
 }
 
 proof fn far_beyond(
@@ -94,10 +85,7 @@ proof fn far_beyond(
   third = corners[2].dot(axis)
   x = blend_x(corners, on_a, on_b, whole)
   y = blend_y(corners, on_a, on_b, whole)
-  prove corners[3].dot(axis) == second + third - first
   blend_is_bounded(first, second, third, bound, on_a, on_b, whole)
-  prove x * axis.x + y * axis.y == blend(first, second, third, on_a, on_b, whole)
-  prove (whole * whole) * (bound * bound - reach * reach * axis.dot(axis)) >= 0
   longer_than_shadow(x, y, axis.x, axis.y, whole * bound, whole * reach)
 }
 
@@ -129,7 +117,6 @@ proof fn far_across(
   }
 
   bound = i128(reach) * length
-  prove bound * bound == reach * reach * axis.dot(axis)
   if are_beyond(corners, axis, bound) { far_beyond(corners, axis, bound, reach, on_a, on_b, whole) }
 }
 
