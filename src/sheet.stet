@@ -57,8 +57,13 @@ fn Board.stroke(self, beam: Beam, steps_wide: F64, color: Str) -> Html {
 
 fn beam_shape(board: Board, beam: Beam, color: Str) -> Html {
   var shapes: List<Html> = [board.stroke(beam, 0.92, "#39424c"), board.stroke(beam, 0.84, color)]
-  for hole in 1..=beam.size.holes {
-    shapes.push(board.dot(place_of(beam.spot(hole)), 0.19 * board.step(), "#ffffff"))
+
+  // Holes of less than a pixel would only swell the file.
+  radius = 0.19 * board.step()
+  if radius >= 0.5 {
+    for hole in 1..=beam.size.holes {
+      shapes.push(board.dot(place_of(beam.spot(hole)), radius, "#ffffff"))
+    }
   }
 
   "<g opacity='0.92'>{shapes}</g>"

@@ -15,7 +15,8 @@ set -eu
 } > frame
 
 start=$(date +%s)
-"$PROGRAM" frame base mast --top 50 > out
+"$PROGRAM" frame base mast --top 50 --svg out.svg > out
+[ "$(wc -c < out.svg)" -lt 20000000 ]
 [ "$(grep -c '^Option' out)" = 50 ]
 
 # Without the rails, it goes on past the one-beam options.
