@@ -18,3 +18,23 @@
 5. An option never uses more parts than I own.
 6. An option joins the two members that I named, and leaves my frame as it was.
 7. Options with fewer parts come first, and then those closest to my slope.
+
+## Other rules
+- A beam is one step wide, with rounded ends. Beams on a layer may touch.
+- A pin is exactly as long as the layers that it joins and crosses. A longer one isn't used in its place.
+- Pins that share a layer are at least half a step apart. Where a pin crosses an empty layer, it keeps
+  a step from every beam's middle, to leave room for a spacer. Spacers aren't counted as parts.
+- A pin of the frame may pass through a third beam's hole. A new pin never does, and a new beam is
+  never threaded onto an old pin.
+- A frame that breaks rules 1 to 4 is refused, with the line that's at fault.
+- A brace's ends are on the grid, and aren't level with each other or one above the other. A splice's
+  two middle pins may be between grid points.
+- The slope of an elbow is that of the line between its ends. An elbow has at least one slanted beam,
+  bends by no more than a right angle, and has no beam that lies along the member it's pinned to.
+- Two beams aren't offered where one will do.
+- Of options that are as close to the slope, the longer one is first.
+- Each option is shown in one form: the straightest elbow or the splice with the widest-set pins, then
+  the shortest pins, the lowest layers and the shortest beams.
+- When nothing fits, the advice is for a one-beam brace of up to 40 steps, with pins of up to 6 layers.
+  No SVG file is written then.
+- A drawing shows the frame up to 4 steps around the brace, and shrinks if that's over 22 steps across.
