@@ -95,4 +95,5 @@ option. It's proved that no option can get past those checks:
 
 The rest is only tested. On 3,000 small random frames, the search finds the same pairs of holes as
 trying everything does, joins the members that were named, and ranks its options in order. Reading
-the file, the printed instructions, the drawings and the advice are tested on examples.
+the file, working out a pin's length, the printed instructions, the drawings and the advice are tested
+on examples.

@@ -43,11 +43,18 @@ pub fn Beam.hole_at(self, spot: Spot) -> HoleNumber? {
 }
 
 pub fn Beam.middle(self) -> Segment {
+  // It runs all the way from the first hole to the last.
+  claim result.line.spot(result.start) == @spot(1)
+    and result.line.spot(result.end) == @spot(@size.holes)
+
   Segment { line: @line, start: @offset(1), end: @offset(@size.holes) }
 }
 
 // Beams that only touch don't overlap.
 pub fn Beam.overlaps(self, other: Beam) -> Bool {
+  // Beams that may share a layer keep their middles a whole step apart.
+  claim if not result and @layer == other.layer { are_apart(@middle(), other.middle(), 2) }
+
   @layer == other.layer and not are_apart(@middle(), other.middle(), halves_per_step)
 }
 
@@ -76,4 +83,16 @@ pub fn Beam.meets(self, shaft: Shaft) -> Bool {
 }
 
 // Whether the pin meets the beam anywhere but at a hole.
-pub fn Beam.blocks(self, shaft: Shaft) -> Bool { @meets(shaft) and @hole_at(shaft.spot()) is none }
+pub fn Beam.blocks(self, shaft: Shaft) -> Bool {
+  // A pin that's let through the beam's layer is in one of its holes, or a step from its middle.
+  claim if not result and shaft.low <= @layer <= shaft.high {
+    @hole_at(shaft.spot()) is not none
+      or are_apart(
+        @middle(),
+        Segment { line: shaft.line, start: shaft.offset, end: shaft.offset },
+        2,
+      )
+  }
+
+  @meets(shaft) and @hole_at(shaft.spot()) is none
+}
