@@ -1,56 +1,15 @@
 // Compares the search with trying everything, on small random frames. The model proposes every
 // size, position and layer, and leaves it to `attach` to refuse those that can't be built.
 
-import random
 import ./assembly { Hole }
 import ./beams { Beam }
 import ./brace { attach }
-import ./frame { Frame, read_frame }
-import ./grid { Line, Point, Spot, steps_text }
+import ./frame { Frame }
+import ./grid { Line, Point, Spot }
+import ./samples { Sample }
 import ./search { Kind, Request, find_options }
-import ./slope { Slope }
 
 const top_layer = 6
-
-fn random_beam(edit rng: random.Rng, name: Str) -> Text {
-  (run, rise) =
-    rng.choice([(1, 0), (1, 0), (0, 1), (0, 1), (3, 4), (-4, 3)]) else panic("there are some")
-  unit = if rng.below(4) == 0 { 1 } else { 2 }
-  (x, y) = (rng.below(8 / unit) * unit, rng.below(8 / unit) * unit)
-  "beam {name} {2 + rng.below(4)} {random_spacing(edit rng)} hole 1 at {steps_text(x)} {steps_text(y)}"
-    + " toward {steps_text(x + run)} {steps_text(y + rise)} layer {1 + rng.below(3)}"
-}
-
-fn random_spacing(edit rng: random.Rng) -> Str {
-  if rng.below(4) == 0 { "half-step holes" } else { "holes" }
-}
-
-fn can_read(text: Str) -> Bool {
-  _ = read_frame(text) catch _ { return false }
-  true
-}
-
-fn random_frame(seed: u64) -> Text {
-  var rng = random.new(seed), text = "", count = 0
-  while count < 4 {
-    line = random_beam(edit rng, "b{count}")
-    if can_read(text + line) {
-      text.add("{line}\n")
-      count += 1
-    }
-  }
-
-  for _ in 0..100 {
-    line = "pin b{rng.below(4)} {1 + rng.below(5)} to b{rng.below(4)} {1 + rng.below(5)}"
-    if can_read(text + line) { text.add("{line}\n") }
-  }
-
-  for _ in 0..3 {
-    text.add("spare 1 beam of {3 + rng.below(5)} {random_spacing(edit rng)}\n")
-  }
-
-  text + "spare {1 + rng.below(4)} pins of 2 layers\nspare {rng.below(3)} pins of 3 layers\n"
-}
 
 // Every spare beam that has a hole at `from` and lies toward the other point, in every position and
 // on every layer.
@@ -185,10 +144,11 @@ fn ends_of(frame: Frame, member: Size) -> List<End> {
   ends
 }
 
-fn model_options(frame: Frame) -> List<Text> {
+fn model_options(sample: Sample) -> List<Text> {
+  frame = sample.frame
   var options = List<Text>()
-  for a in ends_of(frame, 0) {
-    for b in ends_of(frame, 1) {
+  for a in ends_of(frame, sample.start) {
+    for b in ends_of(frame, sample.end) {
       if a.point.x == b.point.x or a.point.y == b.point.y { continue }
 
       holes = "{a.hole.number}-{b.hole.number}"
@@ -207,22 +167,14 @@ fn model_options(frame: Frame) -> List<Text> {
 
 test "finds the same options as trying everything, and ranks them" {
   set_time_limit(120s)
-  request = Request {
-    start: 0,
-    end: 1,
-    slope: Slope { steepness: 30_000_000, lean: :either },
-    top: 1000,
-    every_place: true,
-  }
-
   var kinds = Set<Kind>()
   for seed in 0..3000 {
-    text = random_frame(u64(seed))
-    frame = read_frame(text)
+    sample = Sample(seed)
+    request = Request { ..sample.request(), every_place: true }
     var found = List<Text>(), ranks = List<(Int, F64)>()
-    for option in find_options(frame, request) {
+    for option in find_options(sample.frame, request) {
       [first, .., last] = option.brace.pins() else panic("a brace has a pin at each end")
-      expect first.from.beam == 0 and last.from.beam == 1
+      expect first.from.beam == sample.start and last.from.beam == sample.end
       found.push("{option.kind.name} {first.from.number}-{last.from.number}")
       kinds.add(option.kind)
 
@@ -233,7 +185,7 @@ test "finds the same options as trying everything, and ranks them" {
       ranks.push((option.brace.beams().size + option.brace.pins().size, (miss * 1000.0).round()))
     }
 
-    expect (found.sorted(), text) == (model_options(frame), text)
+    expect (found.sorted(), sample.label()) == (model_options(sample), sample.label())
     expect ranks.is_sorted()
   }
 
