@@ -8,11 +8,19 @@ import ./slope { parse_slope }
 
 pub data Sample { text: Text, frame: Frame, start: Size, end: Size }
 
-pub fn Sample.new(seed: Int) -> Sample {
+pub type Layout = scattered | rails
+
+pub fn Sample.new(layout: Layout, seed: Int) -> Sample {
   var rng = random.new(u64(seed))
-  text = scattered_frame(edit rng)
-  start = rng.below(4)
-  Sample { text, frame: read_frame(text), start, end: (start + 1 + rng.below(3)) % 4 }
+  text = match layout {
+    :scattered => scattered_frame(edit rng)
+    :rails => rails_frame(edit rng)
+  }
+
+  frame = read_frame(text)
+  var members = [0, 1, 2, 3].filter(at => not frame.names[at].starts_with("block"))
+  rng.shuffle(edit members)
+  Sample { text, frame, start: members[0], end: members[1] }
 }
 
 // Asks for the whole of the default listing.
@@ -67,4 +75,42 @@ fn scattered_frame(edit rng: random.Rng) -> Text {
   }
 
   text + "spare {1 + rng.below(4)} pins of 2 layers\nspare {rng.below(3)} pins of 3 layers\n"
+}
+
+// Two parallel members, along which a brace can slide, and two short beams that get in its way.
+fn rails_frame(edit rng: random.Rng) -> Text {
+  var text = rail_beams(edit rng)
+  while not can_read(text) { text = rail_beams(edit rng) }
+
+  for _ in 0..2 {
+    text.add("spare {rng.below(3)} beams of {3 + rng.below(5)} holes\n")
+  }
+
+  text.add("spare {rng.below(3)} beams of {4 + rng.below(6)} half-step holes\n")
+  for layers in 2..=4 {
+    text.add("spare {rng.below(8 - layers)} pins of {layers} layers\n")
+  }
+
+  text
+}
+
+fn rail_beams(edit rng: random.Rng) -> Text {
+  gap = rng.choice([3, 4, 6, 6, 8, 8, 10, 12]) else panic("there are some")
+  var lines: List<Text> = [
+    level_beam("low", 4 + rng.below(3), 0, 0, 1 + rng.below(4)),
+    level_beam("high", 4 + rng.below(3), rng.below(9) - 4, gap, 1 + rng.below(4)),
+  ]
+
+  for name in ["block1", "block2"] {
+    lines.push(level_beam(name, 2, rng.below(14) - 3, rng.below(gap + 7) - 3, 1 + rng.below(5)))
+  }
+
+  rng.shuffle(edit lines)
+  lines.join("")
+}
+
+// The position is in half steps.
+fn level_beam(name: Str, holes: Int, x: Int, y: Int, layer: Int) -> Text {
+  "beam {name} {holes} holes hole 1 at {steps_text(x)} {steps_text(y)}"
+    + " toward {steps_text(x + 1)} {steps_text(y)} layer {layer}\n"
 }

@@ -60,6 +60,12 @@ test "a brace slides, or changes its layer, to pass what's in its way" {
   expect found([frame, across], first) == ["1-4: 8h@1 L3"]
 }
 
+test "a brace that's blocked at its first place is found farther along" {
+  block = "beam block 2 holes hole 1 at -0.5 2 toward 0 2 layer 2"
+  frame = [rails, block, "spare 1 beam of 6 holes", "spare 2 pins of 2 layers"]
+  expect found(frame, Request { ..asking("+1/1"), top: 1 }) == ["2-5: 6h@1 L2"]
+}
+
 test "members that are half a step out need a beam with half-step holes" {
   offset = rails.replace("(0, 4), toward (1, 4)", "(0.5, 2), toward (1, 2)")
   expect found([offset, pins, "spare 1 beam of 15 holes"]) == []

@@ -3,13 +3,14 @@
 
 import ./assembly { Hole }
 import ./beams { Beam }
-import ./brace { attach }
+import ./brace { Brace, attach }
 import ./frame { Frame }
-import ./grid { Line, Point, Spot }
-import ./samples { Sample }
-import ./search { Kind, Request, find_options }
+import ./grid { Line, Point, Shift, Spot }
+import ./samples { Layout, Sample }
+import ./search { Kind, Option, Request, find_options }
 
-const top_layer = 6
+// No sample's pins reach any higher.
+const top_layer = 7
 
 // Every spare beam that has a hole at `from` and lies toward the other point, in every position and
 // on every layer.
@@ -30,42 +31,33 @@ fn hole_at(beam: Beam, position: Size, point: Point) -> Hole? {
 }
 
 // Beyond the assembly's rules, no pin may pass through a hole between a new part and an old one.
-fn can_build(frame: Frame, beams: [Beam], pins: [(Hole, Hole)]) -> Bool {
-  brace = attach(frame, beams, pins) catch _ { return false }
+fn build(frame: Frame, beams: [Beam], pins: [(Hole, Hole)]) -> Brace? {
+  brace = attach(frame, beams, pins) catch _ { return none }
   for pin in brace.pins() {
-    if brace.assembly.beams.count(beam => beam.meets(pin.shaft)) > 2 { return false }
+    if brace.assembly.beams.count(beam => beam.meets(pin.shaft)) > 2 { return none }
   }
 
-  not frame.assembly.pins.any(pin => beams.any(beam => beam.meets(pin.shaft)))
+  if frame.assembly.pins.any(pin => beams.any(beam => beam.meets(pin.shaft))) {
+    none
+  } else {
+    brace
+  }
 }
 
 data End { hole: Hole, point: Point }
 
-fn has_single(frame: Frame, a: End, b: End) -> Bool {
-  beams_through(frame, a.point, b.point).any(beam => {
-    hole_at(beam, 4, b.point) is some(far)
-      and can_build(
-        frame,
-        [beam],
-        [(a.hole, Hole { beam: 4, number: beam.origin_hole }), (b.hole, far)],
-      )
+fn singles(frame: Frame, a: End, b: End) -> List<Brace> {
+  beams_through(frame, a.point, b.point).filter_map(beam => {
+    far = try hole_at(beam, 4, b.point)
+    build(frame, [beam], [(a.hole, Hole { beam: 4, number: beam.origin_hole }), (b.hole, far)])
   })
 }
 
-fn can_join(
-  frame: Frame,
-  a: End,
-  b: End,
-  first: Beam,
-  second: Beam,
-  joints: [(Hole, Hole)],
-) -> Bool {
-  var pins: List<(Hole, Hole)> = [
-    (a.hole, Hole { beam: 4, number: first.origin_hole }),
-    (b.hole, Hole { beam: 5, number: second.origin_hole }),
-  ]
+fn join(frame: Frame, a: End, b: End, first: Beam, second: Beam, joints: [(Hole, Hole)]) -> Brace? {
+  var pins: List<(Hole, Hole)> = [(a.hole, Hole { beam: 4, number: first.origin_hole })]
   pins.extend(joints)
-  can_build(frame, [first, second], pins)
+  pins.push((b.hole, Hole { beam: 5, number: second.origin_hole }))
+  build(frame, [first, second], pins)
 }
 
 fn cross(p: Point, q: Point, run: Int, rise: Int) -> Int { (q.x - p.x) * rise - (q.y - p.y) * run }
@@ -83,7 +75,8 @@ fn is_offered_elbow(frame: Frame, a: End, b: End, at: Point) -> Bool {
     and (p.x - at.x) * (q.x - at.x) + (p.y - at.y) * (q.y - at.y) <= 0
 }
 
-fn has_elbow(frame: Frame, a: End, b: End) -> Bool {
+fn elbows(frame: Frame, a: End, b: End) -> List<Brace> {
+  var braces = List<Brace>()
   for x in a.point.x - 12..=a.point.x + 12 {
     for y in a.point.y - 12..=a.point.y + 12 {
       at = Point { x, y }
@@ -94,13 +87,13 @@ fn has_elbow(frame: Frame, a: End, b: End) -> Bool {
         near = hole_at(first, 4, at) else continue
         for second in seconds {
           far = hole_at(second, 5, at) else continue
-          if can_join(frame, a, b, first, second, [(near, far)]) { return true }
+          braces.push(join(frame, a, b, first, second, [(near, far)]) else continue)
         }
       }
     }
   }
 
-  false
+  braces
 }
 
 // The holes that two beams share between the members.
@@ -115,20 +108,21 @@ fn shared_holes(first: Beam, second: Beam) -> List<(Hole, Hole)> {
   pairs
 }
 
-fn has_splice(frame: Frame, a: End, b: End) -> Bool {
+fn splices(frame: Frame, a: End, b: End) -> List<Brace> {
+  var braces = List<Brace>()
   seconds = beams_through(frame, b.point, a.point)
   for first in beams_through(frame, a.point, b.point) {
     for second in seconds {
       pairs = shared_holes(first, second)
       for i, near in pairs {
-        if pairs[i + 1..].any(far => can_join(frame, a, b, first, second, [near, far])) {
-          return true
+        for far in pairs[i + 1..] {
+          braces.push(join(frame, a, b, first, second, [near, far]) else continue)
         }
       }
     }
   }
 
-  false
+  braces
 }
 
 fn ends_of(frame: Frame, member: Size) -> List<End> {
@@ -144,49 +138,96 @@ fn ends_of(frame: Frame, member: Size) -> List<End> {
   ends
 }
 
-fn model_options(sample: Sample) -> List<Text> {
-  frame = sample.frame
-  var options = List<Text>()
-  for a in ends_of(frame, sample.start) {
-    for b in ends_of(frame, sample.end) {
-      if a.point.x == b.point.x or a.point.y == b.point.y { continue }
+// Every brace that can be built between the members, in every place and every form.
+fn every_brace(sample: Sample) -> List<Option> {
+  var options = List<Option>()
+  for a in ends_of(sample.frame, sample.start) {
+    for b in ends_of(sample.frame, sample.end) {
+      shift = Shift { run: b.point.x - a.point.x, rise: b.point.y - a.point.y }
+      if shift.run == 0 or shift.rise == 0 { continue }
 
-      holes = "{a.hole.number}-{b.hole.number}"
-      if has_single(frame, a, b) {
-        options.push("single {holes}")
-        continue
+      for kind in Kind.all {
+        braces = match kind {
+          :single => singles(sample.frame, a, b)
+          :elbow => elbows(sample.frame, a, b)
+          :splice => splices(sample.frame, a, b)
+        }
+
+        for brace in take braces { options.push(Option { kind, shift, brace }) }
       }
-
-      if has_elbow(frame, a, b) { options.push("elbow {holes}") }
-      if has_splice(frame, a, b) { options.push("splice {holes}") }
     }
   }
 
-  options.sorted()
+  options
 }
 
-test "finds the same options as trying everything, and ranks them" {
+// What sets an option apart in a listing. Its hole in the first member only counts if every place
+// is asked for.
+data Entry { kind: Int, run: Int, rise: Int, hole: Int }
+
+Entry is Ordered
+
+fn entry_of(option: Option, request: Request) -> Entry {
+  Entry {
+    kind: Int(option.kind),
+    run: option.shift.run,
+    rise: option.shift.rise,
+    hole: if request.every_place { option.brace.pins()[0].from.number } else { 0 },
+  }
+}
+
+// The entries that should be listed, each with all its forms.
+fn model_listing(possible: [Option], request: Request) -> Map<Entry, List<Option>> {
+  var listing = possible
+    .filter(option => not (request.straight and option.kind is :elbow))
+    .group_by(option => entry_of(option, request))
+
+  // Two beams aren't offered where one will do.
+  entries = listing.keys()
+  listing.retain((entry, _) => {
+    single = Entry { ..entry, kind: Int(Kind.single) }
+    entry == single or not entries.has(single)
+  })
+
+  listing
+}
+
+fn expect_listing(sample: Sample, request: Request, possible: [Option]) {
+  listing = model_listing(possible, request)
+  found = find_options(sample.frame, request)
+  expect (found.map(option => entry_of(option, request)).sorted(), sample.label())
+    == (listing.keys().sorted(), sample.label())
+
+  var ranks = List<(Int, F64)>()
+  for option in found {
+    expect listing.get(entry_of(option, request)) is some(forms) and forms.has(option)
+
+    [first, .., last] = option.brace.pins() else panic("a brace has a pin at each end")
+    expect first.from.beam == sample.start and last.from.beam == sample.end
+
+    (from, to) = (first.shaft.spot(), last.shaft.spot())
+    run = F64(to.x) / F64(to.per) - F64(from.x) / F64(from.per)
+    rise = F64(to.y) / F64(to.per) - F64(from.y) / F64(from.per)
+    miss = ((rise / run).abs().atan().to_degrees() - 30.0).abs()
+    ranks.push((option.brace.beams().size + option.brace.pins().size, (miss * 1000.0).round()))
+  }
+
+  expect ranks.is_sorted()
+}
+
+test "lists the same options as trying everything, and ranks them" {
   set_time_limit(120s)
+  (layout, count) = each((Layout.scattered, 3000), (Layout.rails, 300))
   var kinds = Set<Kind>()
-  for seed in 0..3000 {
-    sample = Sample(seed)
-    request = Request { ..sample.request(), every_place: true }
-    var found = List<Text>(), ranks = List<(Int, F64)>()
-    for option in find_options(sample.frame, request) {
-      [first, .., last] = option.brace.pins() else panic("a brace has a pin at each end")
-      expect first.from.beam == sample.start and last.from.beam == sample.end
-      found.push("{option.kind.name} {first.from.number}-{last.from.number}")
-      kinds.add(option.kind)
-
-      (from, to) = (first.shaft.spot(), last.shaft.spot())
-      run = F64(to.x) / F64(to.per) - F64(from.x) / F64(from.per)
-      rise = F64(to.y) / F64(to.per) - F64(from.y) / F64(from.per)
-      miss = ((rise / run).abs().atan().to_degrees() - 30.0).abs()
-      ranks.push((option.brace.beams().size + option.brace.pins().size, (miss * 1000.0).round()))
+  for seed in 0..count {
+    sample = Sample(layout, seed)
+    possible = every_brace(sample)
+    for option in find_options(sample.frame, sample.request()) { kinds.add(option.kind) }
+    for every_place in [false, true] {
+      for straight in [false, true] {
+        expect_listing(sample, Request { ..sample.request(), every_place, straight }, possible)
+      }
     }
-
-    expect (found.sorted(), sample.label()) == (model_options(sample), sample.label())
-    expect ranks.is_sorted()
   }
 
   expect kinds.size == 3
