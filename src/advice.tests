@@ -4,7 +4,7 @@ import ./parts { describe }
 import ./slope { Slope }
 
 fn advice(lines: [Str]) -> Text? {
-  request = Request { start: 0, end: 1, slope: Slope { steepness: 0, lean: :either }, top: 5 }
+  request = Request { start: 0, end: 1, slope: Slope { steepness: 0.0, lean: :either }, top: 5 }
   describe(try parts_to_get(read_frame(lines.join("\n")), request))
 }
 

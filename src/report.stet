@@ -33,7 +33,7 @@ pub fn facts(option: Option, wanted: Slope) -> List<Text> {
   shapes = option.brace.beams().map(beam => triangle_text(beam.line.heading))
   is_elbow = option.kind is :elbow
   var lines: List<Text> = [
-    "Slope: {Slope.of(option.shift)} from end to end, {degrees_text(wanted.miss(option.shift))} off",
+    "Slope: {Slope.of(option.shift)} from end to end, {degrees_text(wanted.degrees_to(option.shift))} off",
     "Shape: {if is_elbow { shapes.join(", then ") } else { shapes[0] }}",
     "Parts: {describe(option.brace.parts())}",
   ]

@@ -2,7 +2,7 @@ import ./frame { read_frame }
 import ./helpers { corner }
 import ./search { Request, find_options }
 
-const wanted = Slope { steepness: 45_000_000, lean: :either }
+const wanted = Slope { steepness: 45.0, lean: :either }
 
 test "every option's lines read back as the very same beams and pins" {
   text = """

@@ -33,8 +33,12 @@ pub fn Sample.request(self, slope: Str = "30deg") -> Request {
   }
 }
 
-// Tests compare this along with their results, so that a failure shows the frame.
-pub fn Sample.label(self) -> Text { "{@frame.names[@start]} to {@frame.names[@end]} in\n{@text}" }
+// Fails the test unless the fact holds, and shows the frame.
+pub fn Sample.check(self, holds: Bool, fact: Str) {
+  if not holds {
+    panic("expected {fact}, from {@frame.names[@start]} to {@frame.names[@end]} in {@text}")
+  }
+}
 
 fn random_beam(edit rng: random.Rng, name: Str) -> Text {
   (run, rise) =

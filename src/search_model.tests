@@ -195,8 +195,8 @@ fn model_listing(possible: [Option], request: Request) -> Map<Entry, List<Option
 fn expect_listing(sample: Sample, request: Request, possible: [Option]) {
   listing = model_listing(possible, request)
   found = find_options(sample.frame, request)
-  expect (found.map(option => entry_of(option, request)).sorted(), sample.label())
-    == (listing.keys().sorted(), sample.label())
+  (listed, possible_entries) = (found.map(option => entry_of(option, request)), listing.keys())
+  sample.check(listed.sorted() == possible_entries.sorted(), "{possible_entries}, not {listed}")
 
   var ranks = List<(Int, F64)>()
   for option in found {

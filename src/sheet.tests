@@ -12,7 +12,7 @@ fn drawn() -> Text {
     spare 1 pin of 3 layers
     """)
 
-  request = Request { start: 0, end: 1, slope: Slope { steepness: 0, lean: :either }, top: 5 }
+  request = Request { start: 0, end: 1, slope: Slope { steepness: 0.0, lean: :either }, top: 5 }
   sheet(frame, request, find_options(frame, request))
 }
 

@@ -3,7 +3,7 @@ import ./search { Request, find_options }
 import ./slope { Slope }
 
 fn best_sketch(text: Str) -> List<Text> {
-  slope = Slope { steepness: 45_000_000, lean: :either }
+  slope = Slope { steepness: 45.0, lean: :either }
   options =
     find_options(read_frame(text), Request { start: 0, end: 1, slope, top: 1, straight: true })
   sketch(options[0].brace)

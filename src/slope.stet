@@ -3,21 +3,17 @@
 
 import ./grid { Shift }
 
-// Angles are in millionths of a degree. Rounding to those lets mirror images tie.
-const per_degree = 1_000_000
-const half_turn = 180 * per_degree
+// A miss is in millionths of a degree, so that the floats' own errors don't break a tie. The angles
+// that it's worked out from aren't rounded, or two equal misses could round apart.
+const per_degree = 1e6
 
 // Which way a line goes, read from left to right.
 pub type Lean = rising | falling | either
 
 // `steepness` is the angle from the horizontal, from 0 to 90 degrees.
-pub data Slope { steepness: Int, lean: Lean }
+pub data Slope { steepness: F64, lean: Lean }
 
-fn angle_of(degrees: F64) -> Int {
-  (degrees * F64(per_degree)).round().to_int() else panic("an angle is finite")
-}
-
-fn steepness_of(rise: F64, run: F64) -> Int { angle_of(rise.atan2(run).to_degrees()) }
+fn steepness_of(rise: F64, run: F64) -> F64 { rise.atan2(run).to_degrees() }
 
 // Reads RISE/RUN, or an angle such as 50deg. Without a sign, either lean will do.
 pub fn parse_slope(text: Str) -> Slope? {
@@ -30,10 +26,10 @@ pub fn parse_slope(text: Str) -> Slope? {
   }
 }
 
-fn parse_steepness(text: Str) -> Int? {
+fn parse_steepness(text: Str) -> F64? {
   if text.strip_suffix("deg") is some(number) {
     degrees = try parse_unsigned(number)
-    return if degrees <= 90.0 { angle_of(degrees) } else { none }
+    return if degrees <= 90.0 { degrees } else { none }
   }
 
   (above, below) = text.cut('/')
@@ -56,15 +52,20 @@ pub fn Slope.of(shift: Shift) -> Slope {
 }
 
 // The angle between the wanted slope and a line along the shift.
-pub fn Slope.miss(self, shift: Shift) -> Int {
+pub fn Slope.degrees_to(self, shift: Shift) -> F64 {
   actual = Slope.of(shift)
   if @lean is :either or @lean == actual.lean { return (actual.steepness - @steepness).abs() }
 
   apart = actual.steepness + @steepness
-  min(apart, half_turn - apart)
+  min(apart, 180.0 - apart)
 }
 
-pub fn degrees_text(angle: Int) -> Text { "{(F64(angle) / F64(per_degree)).to_fixed(1)}°" }
+// The same angle, rounded for ranking.
+pub fn Slope.miss(self, shift: Shift) -> Int {
+  (@degrees_to(shift) * per_degree).round().to_int() else panic("an angle is finite")
+}
+
+pub fn degrees_text(degrees: F64) -> Text { "{degrees.to_fixed(1)}°" }
 
 pub Slope is Shown {
   fn text(self) -> Text {

@@ -3,7 +3,7 @@ import ./grid { Side }
 fn slope(text: Str) -> Slope { parse_slope(text) else panic("{text} isn't a slope") }
 
 fn miss(wanted: Str, run: Side, rise: Side) -> Text {
-  degrees_text(slope(wanted).miss(Shift { run, rise }))
+  degrees_text(slope(wanted).degrees_to(Shift { run, rise }))
 }
 
 test "reads ratios and angles" {
