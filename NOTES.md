@@ -34,7 +34,8 @@
 - Two beams aren't offered where one will do.
 - Of options that are as close to the slope, the longer one is first.
 - Each option is shown in one form: the straightest elbow or the splice with the widest-set pins, then
-  the shortest pins, the lowest layers and the shortest beams.
+  the shortest pins in all, the lowest layers (the first beam's before the second's) and the shortest
+  beams in all. A brace that could slide along the members is shown where its form is best.
 - When nothing fits, the advice is for a one-beam brace of up to 40 steps, with pins of up to 6 layers.
   No SVG file is written then.
 - A drawing shows the frame up to 4 steps around the brace, and shrinks if that's over 22 steps across.

@@ -77,16 +77,19 @@ fn hole_of(beam: Beam, position: Size, offset: Offset) -> Hole {
   Hole { beam: position, number }
 }
 
-fn attach_fitted(frame: Frame, beams: [Beam], pins: [(Hole, Hole)]) -> Brace {
+// Beams that are clear of the frame, and the holes to pin, from one member to the other.
+pub data Fit { beams: List<Beam>, pins: List<(Hole, Hole)> }
+
+fn Fit.beam_length(self) -> Int { @beams.sum(beam => beam.size.span()) }
+
+pub fn Fit.attach_to(self, frame: Frame) -> Brace {
   claim result.suits(frame)
 
-  attach(frame, beams, pins) catch e { panic("a fitted brace was refused: {e}") }
+  attach(frame, @beams, @pins) catch e { panic("a fitted brace was refused: {e}") }
 }
 
 // Fits the shortest beam that will do, from the leg's anchor to `end`, which is at its one joint.
-pub fn fit_one(frame: Frame, leg: Leg, end: Anchor, layer: Layer) -> Brace? {
-  claim if result is some(brace) { brace.suits(frame) }
-
+pub fn fit_one(frame: Frame, leg: Leg, end: Anchor, layer: Layer) -> Fit? {
   end_shaft = Shaft.between(leg.line, leg.reach(), end.layer, layer)
   if not has_room_for_pin(frame.assembly, leg.anchor_shaft(layer), leg.anchor.hole.beam)
       or not has_room_for_pin(frame.assembly, end_shaft, end.hole.beam) {
@@ -95,23 +98,21 @@ pub fn fit_one(frame: Frame, leg: Leg, end: Anchor, layer: Layer) -> Brace? {
 
   beam = try shortest_beams(frame, leg, layer, none).first()
   position = frame.assembly.beams.size
-  attach_fitted(
-    frame,
-    [beam],
-    [
+  Fit {
+    beams: [beam],
+    pins: [
       (leg.anchor.hole, hole_of(beam, position, 0)),
       (end.hole, hole_of(beam, position, leg.reach())),
     ],
-  )
+  }
 }
 
 // Two legs, one from each member. They meet at their joints, which one lists in the reverse order
 // of the other.
 pub data Route { first: Leg, second: Leg }
 
-pub fn fit_two(frame: Frame, route: Route, first_layer: Layer, second_layer: Layer) -> Brace? {
-  claim if result is some(brace) { brace.suits(frame) }
-
+// Fits the pair of beams that's the shortest in all.
+fn fit_two(frame: Frame, route: Route, first_layer: Layer, second_layer: Layer) -> Fit? {
   first_shaft = route.first.anchor_shaft(first_layer)
   second_shaft = route.second.anchor_shaft(second_layer)
   if not has_room_for_pin(frame.assembly, first_shaft, route.first.anchor.hole.beam)
@@ -131,19 +132,41 @@ pub fn fit_two(frame: Frame, route: Route, first_layer: Layer, second_layer: Lay
     shafts.push(shaft)
   }
 
+  var fits = List<Fit>()
   for first in shortest_beams(frame, route.first, first_layer, second_shaft) {
     for second in shortest_beams(frame, route.second, second_layer, first_shaft) {
       if frame.spares.covers([:beam(first.size), :beam(second.size)]) {
-        return attach_fitted(
-          frame,
-          [first, second],
-          route.pins(first, second, frame.assembly.beams.size),
-        )
+        pins = route.pins(first, second, frame.assembly.beams.size)
+        fits.push(Fit { beams: [first, second], pins })
       }
     }
   }
 
+  fits.min_by(fit => fit.beam_length())
+}
+
+// Chooses among routes whose shapes are equally good: by their layers first, and then their beams.
+pub fn best_fit(frame: Frame, routes: [Route], plans: [(Layer, Layer)]) -> Fit? {
+  sizes = frame.spares.beam_sizes()
+  for (first, second) in plans {
+    var best: Fit? = none
+    for route in routes {
+      to_beat = best?.beam_length() else Int.max_value()
+      if route.first.least_span(sizes) + route.second.least_span(sizes) >= to_beat { continue }
+
+      fit = fit_two(frame, route, first, second) else continue
+      if fit.beam_length() < to_beat { best = fit }
+    }
+
+    if best is not none { return best }
+  }
+
   none
+}
+
+// No beam that's fitted to the leg is shorter than this. `sizes` has the shortest first.
+fn Leg.least_span(self, sizes: [BeamSize]) -> Int {
+  sizes.first_where(size => size.span() >= @reach())?.span() else @reach()
 }
 
 // Lists the pins from one member to the other. `position` is where the first beam will be.

@@ -18,6 +18,8 @@ pub fn leg_along(anchor: Anchor, heading: Triangle) -> Leg? {
 // The ways from each end of a brace to its elbow.
 pub data Bend { from_start: Triangle, from_end: Triangle }
 
+pub fn Bend.sharpness(self) -> Int { @from_start.length + @from_end.length }
+
 // Lists the pairs of whole-number triangles that together cover the shift, straightest first.
 // `triangles` has all those that the longest spare beam can span.
 pub fn bends_across(shift: Shift, triangles: [Triangle], longest: Int) -> List<Bend> {
@@ -33,7 +35,7 @@ pub fn bends_across(shift: Shift, triangles: [Triangle], longest: Int) -> List<B
     bends.push(Bend { from_start, from_end: back.triangle() else continue })
   }
 
-  bends.sorted_by(bend => bend.from_start.length + bend.from_end.length)
+  bends.sorted_by(bend => bend.sharpness())
 }
 
 // An elbow has a slanted beam, and is bent, but no more sharply than a right angle.

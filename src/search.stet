@@ -4,7 +4,7 @@
 import ./assembly { Hole }
 import ./beams { Layer, Shaft }
 import ./brace { Brace }
-import ./fitting { Anchor, Route, fit_one, fit_two, has_room_for_pin }
+import ./fitting { Anchor, Fit, best_fit, fit_one, has_room_for_pin }
 import ./frame { Frame }
 import ./grid { Offset, Shift, Side, Triangle, triangles_up_to }
 import ./layers { layers_for_one, layers_for_two, layers_reached_from }
@@ -27,8 +27,8 @@ pub type Kind = single | elbow | splice
 // `shift` is the way from the pin in the first member to the pin in the second.
 pub data Option { kind: Kind, shift: Shift, brace: Brace }
 
-// Pairs of holes that are the same shift apart, of which only the first that works is shown. Where
-// one beam will do, two aren't offered.
+// Pairs of holes that are the same shift apart, of which only the one with the best fit is shown.
+// Where one beam will do, two aren't offered.
 data Span { shift: Shift, places: List<Ends>, has_single: Bool = false }
 
 // The member's holes that are on the grid, and have room for one of the spare pins.
@@ -73,21 +73,15 @@ fn ranked_spans(frame: Frame, request: Request) -> List<Span> {
   spans
 }
 
-fn find_single(frame: Frame, span: Span) -> Brace? {
+fn find_single(frame: Frame, span: Span) -> Fit? {
   heading = try span.shift.triangle()
-  for ends in span.places {
-    leg = try leg_along(ends.start, heading)
-    for layer in layers_for_one(ends.start.layer, ends.end.layer, frame.spares) {
-      if fit_one(frame, leg, ends.end, layer) is some(brace) { return brace }
+  first = try span.places.first()
+  for layer in layers_for_one(first.start.layer, first.end.layer, frame.spares) {
+    // A shorter beam fits wherever a longer one does, so no later place can be better.
+    for ends in span.places {
+      leg = try leg_along(ends.start, heading)
+      if fit_one(frame, leg, ends.end, layer) is some(fit) { return fit }
     }
-  }
-
-  none
-}
-
-fn fit_on_any(frame: Frame, route: Route, plans: [(Layer, Layer)]) -> Brace? {
-  for (first, second) in plans {
-    if fit_two(frame, route, first, second) is some(brace) { return brace }
   }
 
   none
@@ -113,25 +107,25 @@ fn reach_of(frame: Frame, request: Request) -> Reach {
   }
 }
 
-fn find_elbow(frame: Frame, span: Span, reach: Reach) -> Brace? {
+fn find_elbow(frame: Frame, span: Span, reach: Reach) -> Fit? {
   if reach.elbow_layers.is_empty() { return none }
-  for bend in bends_across(span.shift, reach.triangles, reach.longest) {
-    for ends in span.places {
-      route = bend.route(ends) else continue
-      if fit_on_any(frame, route, reach.elbow_layers) is some(brace) { return brace }
-    }
+
+  bends = bends_across(span.shift, reach.triangles, reach.longest)
+  for tied in bends.chunks_by(bend => bend.sharpness()) {
+    routes = tied.flat_map(bend => span.places.filter_map(ends => bend.route(ends)))
+    if best_fit(frame, routes, reach.elbow_layers) is some(fit) { return fit }
   }
 
   none
 }
 
-fn find_splice(frame: Frame, span: Span, reach: Reach) -> Brace? {
+fn find_splice(frame: Frame, span: Span, reach: Reach) -> Fit? {
   length = try Offset.of(try span.shift.triangle()?.length)
-  for (near, far) in laps_along(length, frame.spares) {
-    for ends in span.places {
-      route = splice_route(ends, length, near, far)
-      if fit_on_any(frame, route, reach.splice_layers) is some(brace) { return brace }
-    }
+  laps = laps_along(length, frame.spares)
+  for tied in laps.chunks_by(((near, far)) => far - near) {
+    routes =
+      tied.flat_map(((near, far)) => span.places.map(ends => splice_route(ends, length, near, far)))
+    if best_fit(frame, routes, reach.splice_layers) is some(fit) { return fit }
   }
 
   none
@@ -140,11 +134,13 @@ fn find_splice(frame: Frame, span: Span, reach: Reach) -> Brace? {
 fn find_brace(frame: Frame, kind: Kind, span: Span, reach: Reach) -> Brace? {
   claim if result is some(brace) { brace.suits(frame) }
 
-  match kind {
+  fit = try match kind {
     :single => find_single(frame, span)
     :elbow => find_elbow(frame, span, reach)
     :splice => find_splice(frame, span, reach)
   }
+
+  fit.attach_to(frame)
 }
 
 pub fn find_options(frame: Frame, request: Request) -> List<Option> {
@@ -170,7 +166,7 @@ pub fn find_options(frame: Frame, request: Request) -> List<Option> {
 
 pub fn best_single(frame: Frame, request: Request) -> Brace? {
   for span in ranked_spans(frame, request) {
-    if find_single(frame, span) is some(brace) { return brace }
+    if find_single(frame, span) is some(fit) { return fit.attach_to(frame) }
   }
 
   none

@@ -66,6 +66,14 @@ test "a brace that's blocked at its first place is found farther along" {
   expect found(frame, Request { ..asking("+1/1"), top: 1 }) == ["2-5: 6h@1 L2"]
 }
 
+test "a brace is shown farther along if it takes shorter pins there" {
+  block = "beam block 2 holes hole 1 at -0.5 2 toward 0 2 layer 2"
+  frame = [rails, block, pins, "spare 1 beam of 6 holes"]
+  first = Request { ..asking("+1/1"), top: 1 }
+  expect found(frame, first) == ["2-5: 6h@1 L2"]
+  expect found(frame, Request { ..first, every_place: true }) == ["1-4: 6h@1 L3"]
+}
+
 test "members that are half a step out need a beam with half-step holes" {
   offset = rails.replace("(0, 4), toward (1, 4)", "(0.5, 2), toward (1, 2)")
   expect found([offset, pins, "spare 1 beam of 15 holes"]) == []

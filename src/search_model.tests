@@ -1,7 +1,7 @@
 // Compares the search with trying everything, on small random frames. The model proposes every
 // size, position and layer, and leaves it to `attach` to refuse those that can't be built.
 
-import ./assembly { Hole }
+import ./assembly { Hole, Pin }
 import ./beams { Beam }
 import ./brace { Brace, attach }
 import ./frame { Frame }
@@ -192,6 +192,42 @@ fn model_listing(possible: [Option], request: Request) -> Map<Entry, List<Option
   listing
 }
 
+// What decides between an option's forms, in order. Less is better.
+data Form { bend: Int, slack: Int, pin_layers: Int, layers: List<Int>, beam_length: Int }
+
+Form is Ordered
+
+fn way_between(from: Pin, to: Pin) -> (F64, F64) {
+  (a, b) = (from.shaft.spot(), to.shaft.spot())
+  (F64(b.x) / F64(b.per) - F64(a.x) / F64(a.per), F64(b.y) / F64(b.per) - F64(a.y) / F64(a.per))
+}
+
+fn millionths(number: F64) -> Int { (number * 1e6).round().to_int() else panic("it's finite") }
+
+// The angle by which an elbow turns.
+fn bend_of(pins: [Pin]) -> F64 {
+  [start, elbow, end] = pins else return 0.0
+  ((x, y), (u, v)) = (way_between(start, elbow), way_between(elbow, end))
+  (x * v - y * u).abs().atan2(x * u + y * v)
+}
+
+// The distance between a splice's middle pins.
+fn lap_of(pins: [Pin]) -> F64 {
+  [_, near, far, _] = pins else return 0.0
+  (run, rise) = way_between(near, far)
+  run.hypot(rise)
+}
+
+fn form_of(brace: Brace) -> Form {
+  Form {
+    bend: millionths(bend_of(brace.pins())),
+    slack: -millionths(lap_of(brace.pins())),
+    pin_layers: brace.pins().sum(pin => pin.shaft.high - pin.shaft.low + 1),
+    layers: brace.beams().map(beam => Int(beam.layer)),
+    beam_length: brace.beams().sum(beam => (beam.size.holes - 1) * beam.size.spacing.halves),
+  }
+}
+
 fn expect_listing(sample: Sample, request: Request, possible: [Option]) {
   listing = model_listing(possible, request)
   found = find_options(sample.frame, request)
@@ -200,14 +236,17 @@ fn expect_listing(sample: Sample, request: Request, possible: [Option]) {
 
   var ranks = List<(Int, F64)>()
   for option in found {
-    expect listing.get(entry_of(option, request)) is some(forms) and forms.has(option)
+    forms = listing.get(entry_of(option, request)) else panic("the entries are the same")
+    sample.check(forms.has(option), "only braces that can be built")
+
+    shown = form_of(option.brace)
+    best = forms.map(form => form_of(form.brace)).min() else panic("an entry has a form")
+    sample.check(shown == best, "{best}, not {shown}, for {entry_of(option, request)}")
 
     [first, .., last] = option.brace.pins() else panic("a brace has a pin at each end")
     expect first.from.beam == sample.start and last.from.beam == sample.end
 
-    (from, to) = (first.shaft.spot(), last.shaft.spot())
-    run = F64(to.x) / F64(to.per) - F64(from.x) / F64(from.per)
-    rise = F64(to.y) / F64(to.per) - F64(from.y) / F64(from.per)
+    (run, rise) = way_between(first, last)
     miss = ((rise / run).abs().atan().to_degrees() - 30.0).abs()
     ranks.push((option.brace.beams().size + option.brace.pins().size, (miss * 1000.0).round()))
   }
@@ -215,7 +254,7 @@ fn expect_listing(sample: Sample, request: Request, possible: [Option]) {
   expect ranks.is_sorted()
 }
 
-test "lists the same options as trying everything, and ranks them" {
+test "lists the same options as trying everything, in order and each in its best form" {
   set_time_limit(120s)
   (layout, count) = each((Layout.scattered, 3000), (Layout.rails, 300))
   var kinds = Set<Kind>()
