@@ -18,7 +18,12 @@ pub fn leg_along(anchor: Anchor, heading: Triangle) -> Leg? {
 // The ways from each end of a brace to its elbow.
 pub data Bend { from_start: Triangle, from_end: Triangle }
 
-pub fn Bend.sharpness(self) -> Int { @from_start.length + @from_end.length }
+// The cosine of the angle between the beams, which is -1 if they're in a line. It's one division of
+// whole numbers, so equal angles tie exactly.
+pub fn Bend.sharpness(self) -> F64 {
+  (a, b) = (@from_start.shift, @from_end.shift)
+  F64(a.run * b.run + a.rise * b.rise) / F64(@from_start.length * @from_end.length)
+}
 
 // Lists the pairs of whole-number triangles that together cover the shift, straightest first.
 // `triangles` has all those that the longest spare beam can span.

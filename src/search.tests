@@ -99,6 +99,16 @@ test "an elbow of two 3-4-5 triangles spans what no one beam can" {
   expect options[2].brace.pins()[1].shaft.spot().point() == Point { x: 6, y: 6 }
 }
 
+test "the straightest elbow is the one that turns the least" {
+  // From (6, 0) to (0, 12), elbows at (1, 12) and (6, 4) both take 14 steps. They turn by 67 and 37
+  // degrees.
+  frame = read_frame("{corner.replace("9 holes", "13 holes")}\n{pins}\nspare 2 beams of 15 holes")
+  elbows = find_options(frame, asking("2/1"))
+    .filter(option => option.shift == Shift { run: -12, rise: 24 })
+    .map(option => option.brace.pins()[1].shaft.spot().point())
+  expect elbows == [Point { x: 12, y: 8 }]
+}
+
 test "an elbow's beams can't both be the only one of their size" {
   request = Request { ..asking("45deg"), top: 3 }
   expect found([corner, pins, "spare 1 beam of 6 holes"], request).size == 2
