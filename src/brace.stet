@@ -36,11 +36,37 @@ pub spec fn Brace.suits(self, frame: Frame) -> Bool {
     })
 }
 
+// The new parts make a chain between those two beams of the frame. Either one beam is pinned to
+// both, or two beams are pinned to one each, and to each other. There are no other new parts.
+pub spec fn Brace.joins(self, start: Size, end: Size) -> Bool {
+  pins = @pins()
+  first = @frame_beams
+  last = if pins.size == 2 { first } else { first + 1 }
+  start < first
+    and end < first
+    and pins.size >= 2
+    and @assembly.beams.size == last + 1
+    and connects(pins[0], start, first)
+    and connects(pins[pins.size - 1], end, last)
+    and every at in 1..pins.size - 1 { connects(pins[at], first, last) }
+}
+
+spec fn connects(pin: Pin, from: Int, to: Int) -> Bool {
+  pin.from.beam == from and pin.to.beam == to
+}
+
 pub type OutOfStock {}
 
 // A hole's `beam` counts the frame's beams first, and then the new ones.
 pub fn attach(frame: Frame, beams: [Beam], pins: [(Hole, Hole)]) -> Brace {
   claim if succeeds { result.suits(frame) }
+
+  // It adds just what it's given.
+  claim if succeeds {
+    result.beams() == beams
+      and result.pins().size == pins.size
+      and every at, pin in result.pins() { (pin.from, pin.to) == pins[at] }
+  }
 
   var assembly = frame.assembly
   for beam in beams { assembly.add_beam(beam) }

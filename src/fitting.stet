@@ -14,9 +14,9 @@ pub data Anchor { hole: Hole, point: Point, layer: Layer, along: Shift }
 
 // Where one beam of a brace lies. Its line starts at its anchor, and it needs a hole there and at
 // each of its joints, which are in order of their distance.
-pub data Leg { anchor: Anchor, line: Line, joints: List<Offset> }
+pub data Leg { anchor: Anchor, line: Line, joints: List<Offset> } where joints.size > 0
 
-fn Leg.reach(self) -> Offset { @joints.last() else panic("a leg has a joint") }
+fn Leg.reach(self) -> Offset { @joints[@joints.size - 1] }
 
 fn Leg.anchor_shaft(self, layer: Layer) -> Shaft { Shaft.between(@line, 0, @anchor.layer, layer) }
 
@@ -82,6 +82,19 @@ pub data Fit { beams: List<Beam>, pins: List<(Hole, Hole)> }
 
 fn Fit.beam_length(self) -> Int { @beams.sum(beam => beam.size.span()) }
 
+// What `Brace.joins` asks for, before the parts are attached.
+pub spec fn Fit.links(self, frame: Frame, start: Hole, end: Hole) -> Bool {
+  first = frame.assembly.beams.size
+  last = if @pins.size == 2 { first } else { first + 1 }
+  @pins.size >= 2
+    and first + @beams.size == last + 1
+    and @pins[0].0 == start
+    and @pins[0].1.beam == first
+    and @pins[@pins.size - 1].0 == end
+    and @pins[@pins.size - 1].1.beam == last
+    and every at in 1..@pins.size - 1 { @pins[at].0.beam == first and @pins[at].1.beam == last }
+}
+
 pub fn Fit.attach_to(self, frame: Frame) -> Brace {
   claim result.suits(frame)
 
@@ -90,6 +103,8 @@ pub fn Fit.attach_to(self, frame: Frame) -> Brace {
 
 // Fits the shortest beam that will do, from the leg's anchor to `end`, which is at its one joint.
 pub fn fit_one(frame: Frame, leg: Leg, end: Anchor, layer: Layer) -> Fit? {
+  claim if result is some(fit) { fit.links(frame, leg.anchor.hole, end.hole) }
+
   end_shaft = Shaft.between(leg.line, leg.reach(), end.layer, layer)
   if not has_room_for_pin(frame.assembly, leg.anchor_shaft(layer), leg.anchor.hole.beam)
       or not has_room_for_pin(frame.assembly, end_shaft, end.hole.beam) {
@@ -111,8 +126,15 @@ pub fn fit_one(frame: Frame, leg: Leg, end: Anchor, layer: Layer) -> Fit? {
 // of the other.
 pub data Route { first: Leg, second: Leg }
 
+pub spec fn Fit.follows(self, frame: Frame, route: Route) -> Bool {
+  @links(frame, route.first.anchor.hole, route.second.anchor.hole)
+    and @pins.size == route.first.joints.size + 2
+}
+
 // Fits the pair of beams that's the shortest in all.
 fn fit_two(frame: Frame, route: Route, first_layer: Layer, second_layer: Layer) -> Fit? {
+  claim if result is some(fit) { fit.follows(frame, route) }
+
   first_shaft = route.first.anchor_shaft(first_layer)
   second_shaft = route.second.anchor_shaft(second_layer)
   if not has_room_for_pin(frame.assembly, first_shaft, route.first.anchor.hole.beam)
@@ -147,6 +169,10 @@ fn fit_two(frame: Frame, route: Route, first_layer: Layer, second_layer: Layer) 
 
 // Chooses among routes whose shapes are equally good: by their layers first, and then their beams.
 pub fn best_fit(frame: Frame, routes: [Route], plans: [(Layer, Layer)]) -> Fit? {
+  claim if result is some(fit) {
+    any route in routes { fit.follows(frame, route) }
+  }
+
   sizes = frame.spares.beam_sizes()
   for (first, second) in plans {
     var best: Fit? = none
@@ -171,6 +197,15 @@ fn Leg.least_span(self, sizes: [BeamSize]) -> Int {
 
 // Lists the pins from one member to the other. `position` is where the first beam will be.
 fn Route.pins(self, first: Beam, second: Beam, position: Size) -> List<(Hole, Hole)> {
+  claim result.size == @first.joints.size + 2
+  claim result[0].0 == @first.anchor.hole and result[0].1.beam == position
+  claim result.last() is some(last)
+    and last.0 == @second.anchor.hole
+    and last.1.beam == position + 1
+  claim every at in 1..result.size - 1 {
+    result[at].0.beam == position and result[at].1.beam == position + 1
+  }
+
   var pins: List<(Hole, Hole)> = [(@first.anchor.hole, hole_of(first, position, 0))]
   far_joints = @second.joints.reversed()
   for at, joint in @first.joints {

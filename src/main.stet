@@ -7,7 +7,7 @@ import ./advice { parts_to_get }
 import ./frame { BadLine, Frame, read_frame }
 import ./parts { describe }
 import ./report { option_text }
-import ./search { Request, find_options }
+import ./search { Option, Request, find_options }
 import ./sheet { sheet }
 import ./sketch { legend }
 import ./slope { parse_slope }
@@ -83,7 +83,22 @@ fn save_sheet(out: Path, frame_file: Path?, svg: Str) {
   io.save_or_print(out, add => add(svg))
 }
 
+spec fn is_as_asked(option: Option, frame: Frame, options: Options) -> Bool {
+  start = frame.names.find(options.first) else return false
+  end = frame.names.find(options.second) else return false
+  option.brace.suits(frame) and option.brace.joins(start, end)
+}
+
 fn run(options: Options) -> u8 {
+  // Whatever is printed or drawn joins the beams that were named, with parts from the frame's file.
+  claim before option_text(frame, option, _, _) {
+    load_frame returned frame and is_as_asked(option, frame, options)
+  }
+
+  claim before sheet(frame, _, drawn) {
+    load_frame returned frame and every option in drawn { is_as_asked(option, frame, options) }
+  }
+
   frame = load_frame(options.frame)
   request = request_for(frame, options)
   found = find_options(frame, request)

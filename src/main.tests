@@ -1,6 +1,8 @@
 // These tests run the real main on a simulated machine.
 import server/scenarios { CommandResult, read_file, run_command }
 import ./helpers { corner }
+import ./printout { build_each }
+import ./samples { Layout, Sample }
 
 const stocked = """
   {corner}
@@ -81,6 +83,41 @@ test "the options choose what's listed" with scenarios {
   })
 }
 
+test "--every-place shows a brace at each hole that it can slide to" with scenarios {
+  rails = """
+    beam low: 6 holes, hole 1 at (0, 0), toward (1, 0), layer 1
+    beam high: 6 holes, hole 1 at (0, 4), toward (1, 4), layer 1
+    spare 1 beam of 6 holes
+    spare 2 pins of 2 layers
+    """
+
+  with_tool(() => {
+    expect run_command("- low high -n 9", input: rails).stdout.count("Option ") == 2
+    expect run_command("- low high -n 9 --every-place", input: rails).stdout.count("Option ") == 6
+  })
+}
+
+test "what's printed builds the options that were asked for, and describes them truly"
+    with scenarios {
+  set_time_limit(120s)
+  (every_place, straight) = (each(false, true), each(false, true))
+  flags =
+    "{if every_place { " --every-place" } else { "" }}{if straight { " --straight" } else { "" }}"
+  with_tool(() => {
+    for layout in Layout.all {
+      for seed in 0..300 {
+        sample = Sample(layout, seed)
+        members = "{sample.frame.names[sample.start]} {sample.frame.names[sample.end]}"
+        outcome = run_command("- {members} -s 30deg -n 1000{flags}", input: sample.text)
+        request = Request { ..sample.request("30deg"), every_place, straight }
+        wanted = find_options(sample.frame, request).map(option => option.brace.assembly)
+        expect outcome.exit_code == if wanted.is_empty() { 1 } else { 0 }
+        expect build_each(sample, outcome.stdout, 30.0) == wanted
+      }
+    }
+  })
+}
+
 test "exits with 1 if nothing fits, and says what would help" with scenarios {
   with_tool(() => {
     expect run_command("bare base mast") == CommandResult {
@@ -111,6 +148,9 @@ test "--svg saves a sheet as well, but never over the frame" with scenarios {
     expect read_file("out.svg") is some(svg)
       and svg.starts_with("<svg")
       and svg.count("Option ") == 5
+
+    expect run_command("bare base mast --svg empty.svg").exit_code == 1
+    expect read_file("empty.svg") is none
 
     expect run_command("corner base mast --svg ./corner")
       == refusal("--svg names the frame's own file")

@@ -35,3 +35,20 @@ test "an elbow comes with both its triangles and a warning" {
     "  The elbow at B is a hinge, so this won't stiffen the frame by itself.",
   ]
 }
+
+test "the lines are right at the top layer and the edge of the board" {
+  frame = read_frame("""
+    beam base: 5 holes, hole 1 at (-10000, -9999.5), toward (0, -9999.5), layer 1
+    beam mast: 4 holes, hole 1 at (-10000, -9999.5), toward (-10000, 0), layer 999
+    spare 1 beam of 6 holes
+    spare 1 pin of 2 layers
+    spare 1 pin of 1000 layers
+    """)
+
+  options = find_options(frame, Request { start: 0, end: 1, slope: wanted, top: 1 })
+  expect build_lines(frame, options[0].brace) == [
+    "beam brace1: 6 holes, hole 1 at (-9996, -9999.5), toward (-10000, -9996.5), layer 1000",
+    "pin base 5 to brace1 1      # A at (-9996, -9999.5), layers 1 to 1000",
+    "pin mast 4 to brace1 6      # B at (-10000, -9996.5), layers 999 to 1000",
+  ]
+}

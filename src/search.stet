@@ -31,8 +31,24 @@ pub data Option { kind: Kind, shift: Shift, brace: Brace }
 // Where one beam will do, two aren't offered.
 data Span { shift: Shift, places: List<Ends>, has_single: Bool = false }
 
+spec fn is_on(anchor: Anchor, frame: Frame, member: Size) -> Bool {
+  anchor.hole.beam == member and member < frame.assembly.beams.size
+}
+
+spec fn are_between(places: [Ends], frame: Frame, request: Request) -> Bool {
+  every ends in places {
+    is_on(ends.start, frame, request.start) and is_on(ends.end, frame, request.end)
+  }
+}
+
+spec fn Span.is_bridged_by(self, fit: Fit, frame: Frame) -> Bool {
+  any ends in @places { fit.links(frame, ends.start.hole, ends.end.hole) }
+}
+
 // The member's holes that are on the grid, and have room for one of the spare pins.
 fn anchors_of(frame: Frame, member: Size) -> List<Anchor> {
+  claim every anchor in result { is_on(anchor, frame, member) }
+
   beam = frame.assembly.beams[member]
   layers = layers_reached_from(beam.layer, frame.spares)
   var anchors = List<Anchor>()
@@ -51,6 +67,8 @@ fn anchors_of(frame: Frame, member: Size) -> List<Anchor> {
 // Lists the slanted spans, closest to the slope first. Of two that are as close, the longer one is
 // first, since it holds better.
 fn ranked_spans(frame: Frame, request: Request) -> List<Span> {
+  claim every span in result { are_between(span.places, frame, request) }
+
   var by_shift = Map<Shift, List<Ends>>()
   far_anchors = anchors_of(frame, request.end)
   for start in anchors_of(frame, request.start) {
@@ -74,6 +92,8 @@ fn ranked_spans(frame: Frame, request: Request) -> List<Span> {
 }
 
 fn find_single(frame: Frame, span: Span) -> Fit? {
+  claim if result is some(fit) { span.is_bridged_by(fit, frame) }
+
   heading = try span.shift.triangle()
   first = try span.places.first()
   for layer in layers_for_one(first.start.layer, first.end.layer, frame.spares) {
@@ -108,6 +128,8 @@ fn reach_of(frame: Frame, request: Request) -> Reach {
 }
 
 fn find_elbow(frame: Frame, span: Span, reach: Reach) -> Fit? {
+  claim if result is some(fit) { span.is_bridged_by(fit, frame) }
+
   if reach.elbow_layers.is_empty() { return none }
 
   bends = bends_across(span.shift, reach.triangles, reach.longest)
@@ -120,6 +142,8 @@ fn find_elbow(frame: Frame, span: Span, reach: Reach) -> Fit? {
 }
 
 fn find_splice(frame: Frame, span: Span, reach: Reach) -> Fit? {
+  claim if result is some(fit) { span.is_bridged_by(fit, frame) }
+
   length = try Offset.of(try span.shift.triangle()?.length)
   laps = laps_along(length, frame.spares)
   for tied in laps.chunks_by(((near, far)) => far - near) {
@@ -133,6 +157,11 @@ fn find_splice(frame: Frame, span: Span, reach: Reach) -> Fit? {
 
 fn find_brace(frame: Frame, kind: Kind, span: Span, reach: Reach) -> Brace? {
   claim if result is some(brace) { brace.suits(frame) }
+  claim every request: Request {
+    if result is some(brace) and are_between(span.places, frame, request) {
+      brace.joins(request.start, request.end)
+    }
+  }
 
   fit = try match kind {
     :single => find_single(frame, span)
@@ -145,6 +174,7 @@ fn find_brace(frame: Frame, kind: Kind, span: Span, reach: Reach) -> Brace? {
 
 pub fn find_options(frame: Frame, request: Request) -> List<Option> {
   claim every option in result { option.brace.suits(frame) }
+  claim every option in result { option.brace.joins(request.start, request.end) }
 
   reach = reach_of(frame, request)
   var spans = ranked_spans(frame, request), options = List<Option>()

@@ -9,13 +9,12 @@ import ./grid { Line, Point, Shift, Spot }
 import ./samples { Layout, Sample }
 import ./search { Kind, Option, Request, find_options }
 
-// No sample's pins reach any higher.
-const top_layer = 7
-
 // Every spare beam that has a hole at `from` and lies toward the other point, in every position and
-// on every layer.
+// on every layer that a pin could reach.
 fn beams_through(frame: Frame, from: Point, toward: Point) -> List<Beam> {
   line = Line.through(from, toward) else return []
+  highest = frame.assembly.beams.map(beam => Int(beam.layer)).max() else panic("a frame has beams")
+  top_layer = highest + (frame.spares.pin_lengths().max() else 0)
   var beams = List<Beam>()
   for size in frame.spares.beam_sizes() {
     for origin_hole in 1..=size.holes {
@@ -44,9 +43,9 @@ fn build(frame: Frame, beams: [Beam], pins: [(Hole, Hole)]) -> Brace? {
   }
 }
 
-data End { hole: Hole, point: Point }
+pub data End { hole: Hole, point: Point }
 
-fn singles(frame: Frame, a: End, b: End) -> List<Brace> {
+pub fn singles(frame: Frame, a: End, b: End) -> List<Brace> {
   beams_through(frame, a.point, b.point).filter_map(beam => {
     far = try hole_at(beam, 4, b.point)
     build(frame, [beam], [(a.hole, Hole { beam: 4, number: beam.origin_hole }), (b.hole, far)])
@@ -138,23 +137,31 @@ fn ends_of(frame: Frame, member: Size) -> List<End> {
   ends
 }
 
+// The members' holes that a brace could join: those that are neither level nor one above the other.
+pub fn slanted_pairs(sample: Sample) -> List<(End, End)> {
+  var pairs = List<(End, End)>()
+  for a in ends_of(sample.frame, sample.start) {
+    for b in ends_of(sample.frame, sample.end) {
+      if a.point.x != b.point.x and a.point.y != b.point.y { pairs.push((a, b)) }
+    }
+  }
+
+  pairs
+}
+
 // Every brace that can be built between the members, in every place and every form.
 fn every_brace(sample: Sample) -> List<Option> {
   var options = List<Option>()
-  for a in ends_of(sample.frame, sample.start) {
-    for b in ends_of(sample.frame, sample.end) {
-      shift = Shift { run: b.point.x - a.point.x, rise: b.point.y - a.point.y }
-      if shift.run == 0 or shift.rise == 0 { continue }
-
-      for kind in Kind.all {
-        braces = match kind {
-          :single => singles(sample.frame, a, b)
-          :elbow => elbows(sample.frame, a, b)
-          :splice => splices(sample.frame, a, b)
-        }
-
-        for brace in take braces { options.push(Option { kind, shift, brace }) }
+  for (a, b) in slanted_pairs(sample) {
+    shift = Shift { run: b.point.x - a.point.x, rise: b.point.y - a.point.y }
+    for kind in Kind.all {
+      braces = match kind {
+        :single => singles(sample.frame, a, b)
+        :elbow => elbows(sample.frame, a, b)
+        :splice => splices(sample.frame, a, b)
       }
+
+      for brace in take braces { options.push(Option { kind, shift, brace }) }
     }
   }
 

@@ -1,4 +1,5 @@
 import ./frame { read_frame }
+import ./samples { Layout, Sample }
 import ./search { find_options }
 import ./slope { Slope }
 
@@ -31,4 +32,32 @@ test "pins are drawn where they go" {
 
 test "a beam's name can't add markup" {
   expect drawn().contains("&lt;base&gt;&amp;, on layer 3") and not drawn().contains("<base>")
+}
+
+test "each option has its words, and its beams have the colors that the key gives them" {
+  layout = each(Layout.all)
+  for seed in 0..100 {
+    sample = Sample(layout, seed)
+    for option in find_options(sample.frame, Request { ..sample.request(), top: 3 }) {
+      svg = sheet(sample.frame, sample.request(), [option])
+      words = facts(option, sample.request().slope) + build_lines(sample.frame, option.brace)
+      expect words.all(line => svg.contains(">{line.replace("'", "&#39;")}<"))
+
+      beams = option.brace.assembly.beams
+      names = names_with(sample.frame, option.brace)
+      board = Board { window: window_around(option.brace) }
+      var colors = List.filled(4, bystander_color) + brace_colors
+      colors[sample.start] = member_colors[0]
+      colors[sample.end] = member_colors[1]
+      for at, beam in beams {
+        expect svg.contains(board.stroke(beam, 0.84, colors[at]).xml())
+        (before, after) = svg.cut_text(">{names[at]}, on layer {beam.layer}<")
+        if colors[at] == bystander_color {
+          expect after is none
+        } else {
+          expect after is not none and before.cut_last('#').1?.first_bytes(6) == colors[at][1..]
+        }
+      }
+    }
+  }
 }
