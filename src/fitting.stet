@@ -97,6 +97,18 @@ pub spec fn Fit.links(self, frame: Frame, start: Hole, end: Hole) -> Bool {
 
 pub fn Fit.attach_to(self, frame: Frame) -> Brace {
   claim result.suits(frame)
+  claim result.pins().size == @pins.size
+  claim every start: Hole {
+    every end: Hole {
+      if @links(frame, start, end)
+          and frame.assembly.beams.get(start.beam) is some(first)
+          and frame.assembly.beams.get(end.beam) is some(second) {
+        result.joins(start.beam, end.beam)
+          and result.pins()[0].shaft.spot() == first.spot(start.number)
+          and result.pins()[@pins.size - 1].shaft.spot() == second.spot(end.number)
+      }
+    }
+  }
 
   attach(frame, @beams, @pins) catch e { panic("a fitted brace was refused: {e}") }
 }

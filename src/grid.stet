@@ -74,6 +74,8 @@ pub proof fn coinciding_is_transitive(shared_spot: Spot, a: Spot, b: Spot) {
 
 // Returns the point of the grid that's exactly here, if there's one.
 pub fn Spot.point(self) -> Point? {
+  claim if result is some(point) { point.x * @per == @x and point.y * @per == @y }
+
   if @x % @per != 0 or @y % @per != 0 { return none }
   Point { x: try Coordinate.of(@x / @per), y: try Coordinate.of(@y / @per) }
 }

@@ -22,27 +22,61 @@ pub data Request {
 } where start != end
 
 // In order of how many parts they take.
-pub type Kind = single | elbow | splice
+pub table Kind | pins: Int {
+  single       | 2
+  elbow        | 3
+  splice       | 4
+}
 
 // `shift` is the way from the pin in the first member to the pin in the second.
 pub data Option { kind: Kind, shift: Shift, brace: Brace }
+
+// Whether `shift` is what you'd measure between the brace's end pins, which are on the grid.
+spec fn Option.has_true_shift(self) -> Bool {
+  from = @brace.pins().first()?.shaft.spot().point() else return false
+  to = @brace.pins().last()?.shaft.spot().point() else return false
+  @shift.run == to.x - from.x and @shift.rise == to.y - from.y
+}
+
+// Fewer parts come first, then the closest to the slope, and then the longest.
+spec fn Option.may_precede(self, later: Option, slope: Slope) -> Bool {
+  parts = @brace.beams().size + @brace.pins().size
+  later_parts = later.brace.beams().size + later.brace.pins().size
+  parts < later_parts or (parts == later_parts and is_as_good(@shift, later.shift, slope))
+}
+
+spec fn are_ranked(options: [Option], slope: Slope) -> Bool {
+  every later in 0..options.size {
+    every at in 0..later { options[at].may_precede(options[later], slope) }
+  }
+}
+
+spec fn is_as_good(a: Shift, b: Shift, slope: Slope) -> Bool {
+  slope.miss(a) < slope.miss(b)
+    or (slope.miss(a) == slope.miss(b) and a.length_squared() >= b.length_squared())
+}
 
 // Pairs of holes that are the same shift apart, of which only the one with the best fit is shown.
 // Where one beam will do, two aren't offered.
 data Span { shift: Shift, places: List<Ends>, has_single: Bool = false }
 
 spec fn is_on(anchor: Anchor, frame: Frame, member: Size) -> Bool {
-  anchor.hole.beam == member and member < frame.assembly.beams.size
+  anchor.hole.beam == member
+    and frame.assembly.beams.get(member) is some(beam)
+    and beam.spot(anchor.hole.number).point() == anchor.point
 }
 
-spec fn are_between(places: [Ends], frame: Frame, request: Request) -> Bool {
+spec fn are_between(places: [Ends], shift: Shift, frame: Frame, request: Request) -> Bool {
   every ends in places {
-    is_on(ends.start, frame, request.start) and is_on(ends.end, frame, request.end)
+    is_on(ends.start, frame, request.start)
+      and is_on(ends.end, frame, request.end)
+      and ends.start.point.shift_to(ends.end.point) == shift
   }
 }
 
-spec fn Span.is_bridged_by(self, fit: Fit, frame: Frame) -> Bool {
-  any ends in @places { fit.links(frame, ends.start.hole, ends.end.hole) }
+spec fn Span.is_bridged_by(self, fit: Fit, kind: Kind, frame: Frame) -> Bool {
+  fit.pins.size == kind.pins
+    and any ends in @places { fit.links(frame, ends.start.hole, ends.end.hole) }
 }
 
 // The member's holes that are on the grid, and have room for one of the spare pins.
@@ -67,7 +101,12 @@ fn anchors_of(frame: Frame, member: Size) -> List<Anchor> {
 // Lists the slanted spans, closest to the slope first. Of two that are as close, the longer one is
 // first, since it holds better.
 fn ranked_spans(frame: Frame, request: Request) -> List<Span> {
-  claim every span in result { are_between(span.places, frame, request) }
+  claim every span in result { are_between(span.places, span.shift, frame, request) }
+  claim every later in 0..result.size {
+    every at in 0..later {
+      is_as_good(result[at].shift, result[later].shift, request.slope)
+    }
+  }
 
   var by_shift = Map<Shift, List<Ends>>()
   far_anchors = anchors_of(frame, request.end)
@@ -92,7 +131,7 @@ fn ranked_spans(frame: Frame, request: Request) -> List<Span> {
 }
 
 fn find_single(frame: Frame, span: Span) -> Fit? {
-  claim if result is some(fit) { span.is_bridged_by(fit, frame) }
+  claim if result is some(fit) { span.is_bridged_by(fit, :single, frame) }
 
   heading = try span.shift.triangle()
   first = try span.places.first()
@@ -128,7 +167,7 @@ fn reach_of(frame: Frame, request: Request) -> Reach {
 }
 
 fn find_elbow(frame: Frame, span: Span, reach: Reach) -> Fit? {
-  claim if result is some(fit) { span.is_bridged_by(fit, frame) }
+  claim if result is some(fit) { span.is_bridged_by(fit, :elbow, frame) }
 
   if reach.elbow_layers.is_empty() { return none }
 
@@ -142,7 +181,7 @@ fn find_elbow(frame: Frame, span: Span, reach: Reach) -> Fit? {
 }
 
 fn find_splice(frame: Frame, span: Span, reach: Reach) -> Fit? {
-  claim if result is some(fit) { span.is_bridged_by(fit, frame) }
+  claim if result is some(fit) { span.is_bridged_by(fit, :splice, frame) }
 
   length = try Offset.of(try span.shift.triangle()?.length)
   laps = laps_along(length, frame.spares)
@@ -155,11 +194,15 @@ fn find_splice(frame: Frame, span: Span, reach: Reach) -> Fit? {
   none
 }
 
-fn find_brace(frame: Frame, kind: Kind, span: Span, reach: Reach) -> Brace? {
-  claim if result is some(brace) { brace.suits(frame) }
+fn find_option(frame: Frame, kind: Kind, span: Span, reach: Reach) -> Option? {
+  claim if result is some(option) { option.brace.suits(frame) }
+  claim if result is some(option) {
+    option.shift == span.shift and option.brace.pins().size == kind.pins
+  }
+
   claim every request: Request {
-    if result is some(brace) and are_between(span.places, frame, request) {
-      brace.joins(request.start, request.end)
+    if result is some(option) and are_between(span.places, span.shift, frame, request) {
+      option.brace.joins(request.start, request.end) and option.has_true_shift()
     }
   }
 
@@ -169,25 +212,42 @@ fn find_brace(frame: Frame, kind: Kind, span: Span, reach: Reach) -> Brace? {
     :splice => find_splice(frame, span, reach)
   }
 
-  fit.attach_to(frame)
+  Option { kind, shift: span.shift, brace: fit.attach_to(frame) }
 }
 
 pub fn find_options(frame: Frame, request: Request) -> List<Option> {
   claim every option in result { option.brace.suits(frame) }
   claim every option in result { option.brace.joins(request.start, request.end) }
+  claim every option in result { option.has_true_shift() }
+  claim are_ranked(result, request.slope)
 
   reach = reach_of(frame, request)
   var spans = ranked_spans(frame, request), options = List<Option>()
-  for kind in Kind.all {
+  for done, kind in Kind.all {
+    invariant are_ranked(options, request.slope)
+    invariant every option in options { option.brace.pins().size < 2 + done }
+
     if request.straight and kind is :elbow { continue }
 
-    for edit span in spans {
+    for at, edit span in spans {
+      invariant are_ranked(options, request.slope)
+      invariant every option in options { option.brace.joins(request.start, request.end) }
+      invariant every option in options { option.brace.pins().size <= kind.pins }
+      invariant every option in options {
+        option.brace.pins().size < kind.pins or every later in at..spans.size {
+          is_as_good(option.shift, spans[later].shift, request.slope)
+        }
+      }
+
       if options.size >= request.top { return options }
       if span.has_single { continue }
 
-      brace = find_brace(frame, kind, span, reach) else continue
+      found = find_option(frame, kind, span, reach) else continue
+      prove found.brace.joins(request.start, request.end)
+      prove every option in options { option.brace.joins(request.start, request.end) }
+      prove every option in options { option.may_precede(found, request.slope) }
+      options.push(found)
       span.has_single = kind is :single
-      options.push(Option { kind, shift: span.shift, brace })
     }
   }
 
