@@ -69,10 +69,21 @@ pub fn Shaft.spot(self) -> Spot { @line.spot(@offset) }
 
 pub fn Shaft.middle(self) -> Segment { Segment { line: @line, start: @offset, end: @offset } }
 
-pub fn Shaft.part(self) -> Part { :pin(@high - @low + 1) }
+pub fn Shaft.part(self) -> Part {
+  // The pin that's taken from the stock has a layer for each one that it's in, both ends included.
+  claim if @low <= @high {
+    result is :pin(length) and length == range_list(@low, @high + 1).size
+  }
+
+  :pin(@high - @low + 1)
+}
 
 // Two pins that share a layer have to be half a step apart, as the closest holes are.
 pub fn Shaft.hits(self, other: Shaft) -> Bool {
+  claim if not result and max(@low, other.low) <= min(@high, other.high) {
+    are_apart(@middle(), other.middle(), 1)
+  }
+
   @low <= other.high and other.low <= @high and not are_apart(@middle(), other.middle(), 1)
 }
 
