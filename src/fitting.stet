@@ -98,6 +98,8 @@ pub spec fn Fit.links(self, frame: Frame, start: Hole, end: Hole) -> Bool {
 pub fn Fit.attach_to(self, frame: Frame) -> Brace {
   claim result.suits(frame)
   claim result.pins().size == @pins.size
+
+  // A fit that links two holes of the frame becomes a brace whose end pins are in those holes.
   claim every start: Hole {
     every end: Hole {
       if @links(frame, start, end)

@@ -111,6 +111,9 @@ fn ranked_spans(frame: Frame, request: Request) -> List<Span> {
   var by_shift = Map<Shift, List<Ends>>()
   far_anchors = anchors_of(frame, request.end)
   for start in anchors_of(frame, request.start) {
+    // Each pair of holes is filed under its own shift.
+    invariant every shift, places in by_shift { are_between(places, shift, frame, request) }
+
     for end in far_anchors {
       shift = start.point.shift_to(end.point)
       if shift.is_slanted() { by_shift.get_or_insert(shift, []).push(Ends { start, end }) }
@@ -119,6 +122,9 @@ fn ranked_spans(frame: Frame, request: Request) -> List<Span> {
 
   var spans = List<Span>()
   for shift, places in by_shift {
+    // That stays true when the places are split up.
+    invariant every span in spans { are_between(span.places, span.shift, frame, request) }
+
     if request.every_place {
       for ends in places { spans.push(Span { shift, places: [ends] }) }
     } else {
@@ -224,7 +230,7 @@ pub fn find_options(frame: Frame, request: Request) -> List<Option> {
   reach = reach_of(frame, request)
   var spans = ranked_spans(frame, request), options = List<Option>()
   for done, kind in Kind.all {
-    invariant are_ranked(options, request.slope)
+    // Each kind takes one more pin than the one before it.
     invariant every option in options { option.brace.pins().size < 2 + done }
 
     if request.straight and kind is :elbow { continue }
@@ -233,6 +239,8 @@ pub fn find_options(frame: Frame, request: Request) -> List<Option> {
       invariant are_ranked(options, request.slope)
       invariant every option in options { option.brace.joins(request.start, request.end) }
       invariant every option in options { option.brace.pins().size <= kind.pins }
+
+      // No span that's left can beat an option of this kind that's been found.
       invariant every option in options {
         option.brace.pins().size < kind.pins or every later in at..spans.size {
           is_as_good(option.shift, spans[later].shift, request.slope)
@@ -244,7 +252,6 @@ pub fn find_options(frame: Frame, request: Request) -> List<Option> {
 
       found = find_option(frame, kind, span, reach) else continue
       prove found.brace.joins(request.start, request.end)
-      prove every option in options { option.brace.joins(request.start, request.end) }
       prove every option in options { option.may_precede(found, request.slope) }
       options.push(found)
       span.has_single = kind is :single
