@@ -1,4 +1,5 @@
 import ./frame { read_frame }
+import ./helpers { beam }
 import ./search { Request, find_options }
 import ./slope { Slope }
 
@@ -43,4 +44,10 @@ test "a large brace far from the origin is shrunk to fit a terminal" {
 
   expect lines.size <= 50 and lines.all(line => line.char_count() <= 104)
   expect ["A", "B"].all(letter => lines.any(line => line.contains(letter)))
+}
+
+test "a frame's beam is drawn leaning the way that it does" {
+  strokes =
+    [(3, 4), (-3, -4), (-3, 4), (3, -4)].map(((x, y)) => stroke_for(beam(6, (0, 0), (x, y), 1)))
+  expect strokes == ['/', '/', '\\', '\\']
 }

@@ -1,0 +1,34 @@
+import ./frame { read_frame }
+import ./routes { Ends, splice_route }
+
+fn first_hole(frame: Frame, member: Size) -> Anchor {
+  beam = frame.assembly.beams[member]
+  hole = Hole { beam: member, number: 1 }
+  Anchor { hole, point: beam.line.origin, layer: beam.layer, along: beam.line.heading.shift }
+}
+
+// The numbers of holes in the best beams for a splice of 15 half steps, with any of those laps.
+fn spliced(spares: [Str], laps: [(Offset, Offset)]) -> List<Int>? {
+  frame = read_frame("""
+    beam low: 2 holes, hole 1 at (0, 0), toward (-1, 0), layer 1
+    beam high: 2 holes, hole 1 at (4.5, 6), toward (5, 6), layer 4
+    spare 4 pins of 2 layers
+    {spares.map(size => "spare 1 beam of {size}").join("\n")}
+    """)
+
+  ends = Ends { start: first_hole(frame, 0), end: first_hole(frame, 1) }
+  routes = laps.map(((near, far)) => splice_route(ends, 15, near, far))
+  fit = try best_fit(frame, routes, [(2, 3)])
+  fit.beams.map(beam => Int(beam.size.holes))
+}
+
+test "of two routes on the same layers, the one with shorter beams wins" {
+  spares = ["5 holes", "10 half-step holes", "14 half-step holes"]
+  expect spliced(spares, [(2, 4)]) == [5, 14]
+  expect spliced(spares, [(2, 4), (6, 8)]) == [5, 10]
+  expect spliced(spares, [(6, 8), (2, 4)]) == [5, 10]
+}
+
+test "the first leg gives up the shortest beam if the second needs it more" {
+  expect spliced(["10 half-step holes", "6 holes", "14 half-step holes"], [(6, 8)]) == [6, 10]
+}
