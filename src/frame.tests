@@ -1,4 +1,5 @@
 import ./helpers { corner }
+import ./parts { Spacing }
 
 // What's said about a line that's added to the corner.
 fn complaint(line: Str) -> Text {
@@ -27,6 +28,56 @@ test "reads beams, pins and spares" {
   expect frame.spares.count(:beam(BeamSize { holes: 7 })) == 3
   expect frame.spares.count(:beam(BeamSize { holes: 7, spacing: :half })) == 1
   expect frame.spares.count(:pin(3)) == 4
+}
+
+// With so few sizes, lines often name the same part.
+data SpareLine { count: u8, kind: SpareKind, size: SpareSize }
+type SpareKind = plain_beam | half_step_beam | pin
+type SpareSize = Int where 2 <= it <= 4
+
+test "the stock has exactly the spares that the lines add up to" (lines: List<SpareLine>) {
+  text = lines.map(line => match line.kind {
+    :plain_beam => "spare {line.count} beams of {line.size} holes"
+    :half_step_beam => "spare {line.count} beams of {line.size} half-step holes"
+    :pin => "spare {line.count} pins of {line.size} layers"
+  })
+
+  spares = read_frame("{corner}\n{text.join("\n")}").spares
+  for size in 2..=9 {
+    for kind in SpareKind.all {
+      part: Part = match kind {
+        :plain_beam => :beam(BeamSize { holes: size })
+        :half_step_beam => :beam(BeamSize { holes: size, spacing: :half })
+        :pin => :pin(size)
+      }
+
+      listed = lines.filter(line => line.kind == kind and line.size == size)
+      expect spares.count(part) == listed.sum(line => Int(line.count))
+    }
+  }
+}
+
+test "a beam is where its line says, anywhere on the board" (
+  size: BeamSize,
+  hole: HoleNumber,
+  origin: Point,
+  layer: Layer,
+) {
+  // It points toward the middle of the board.
+  target = Point {
+    x: origin.x + if origin.x > 0 { -3 } else { 3 },
+    y: origin.y + if origin.y > 0 { -4 } else { 4 },
+  }
+
+  [from, to] = [origin, target].map(point => "({F64(point.x) / 2.0}, {F64(point.y) / 2.0})")
+    else panic("there are two")
+  holes = if size.spacing == Spacing.half { "half-step holes" } else { "holes" }
+  origin_hole = min(hole, size.holes)
+  frame = read_frame(
+    "beam a: {size.holes} {holes}, hole {origin_hole} at {from}, toward {to}, layer {layer}"
+  )
+  expect frame.assembly.beams
+    == [Beam { size, line: try Line.through(origin, target), origin_hole, layer }]
 }
 
 expect read_frame("\u{feff}{corner.replace("\n", "\r\n")}").names == ["base", "mast"]
