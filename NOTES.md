@@ -31,11 +31,13 @@
   two middle pins may be between grid points.
 - The slope of an elbow is that of the line between its ends. An elbow has at least one slanted beam,
   bends by no more than a right angle, and has no beam that lies along the member it's pinned to.
-- Two beams aren't offered where one will do.
-- Of options that are as close to the slope, the longer one is first.
+- Two beams aren't offered where one will do. Without `--every-place`, that includes where one would do
+  if it were slid along the members.
+- Of options that are as close to the slope, to a millionth of a degree, the longer one is first.
 - Each option is shown in one form: the straightest elbow or the splice with the widest-set pins, then
   the shortest pins in all, the lowest layers (the first beam's before the second's) and the shortest
   beams in all. A brace that could slide along the members is shown where its form is best.
 - When nothing fits, the advice is for a one-beam brace of up to 40 steps, with pins of up to 6 layers.
-  No SVG file is written then.
+  It names only pins if those are enough, and a beam with half-step holes only if no plain one will do.
+  It isn't always the fewest parts to get. No SVG file is written then.
 - A drawing shows the frame up to 4 steps around the brace, and shrinks if that's over 22 steps across.

@@ -93,7 +93,22 @@ option. It's proved that no option can get past those checks:
 - No hole takes two pins, and a pin goes through a beam only at a hole.
 - An option leaves your frame as it was, and adds no more of any part than you have spare.
 
-The rest is only tested. On 3,000 small random frames, the search finds the same pairs of holes as
-trying everything does, joins the members that were named, and ranks its options in order. Reading
-the file, working out a pin's length, the printed instructions, the drawings and the advice are tested
-on examples.
+These are proved of the search itself, with no check as it runs:
+- Every option joins the two beams that you named. Either one beam is pinned to both, or two beams are
+  pinned to one each and to each other. It has no other parts.
+- The search lists options with fewer parts first, then those that miss your slope by less, and then the
+  longer ones, measured between their end pins. The angle of a miss is worked out in floats, and the
+  proof takes it as given.
+
+The proofs start from the frame as it was read, and end where an option is handed over to be printed or
+drawn. They don't say that any option is found. So the rest is only tested:
+
+| What | How it's tested |
+|-|-|
+| No option is missed, each is in its best form, and no new pin or beam is threaded through another part of your frame | Against trying everything on 3,300 small random frames, with and without `--every-place` and `--straight`. Both sides use the same check for overlap, which is compared with measuring. |
+| The angles that rank the options, and that `--top` keeps the best | On random frames and a large one, for many slopes of each lean, with ties. |
+| The printed order, build lines, notes, parts, slopes, shapes and the drawing's letters | The command runs on 600 random frames. Each option is built from its lines, and measured. |
+| Advice is given whenever it could be, and getting those parts makes a brace fit | Against trying everything, on those of 2,000 random frames where nothing fits, and at its limits. |
+| Reading beams and spares | On generated lines. |
+| The SVG's words and key | On random frames. |
+| Reading pins and slopes, refusals, and the rest of the drawings | On examples. |
