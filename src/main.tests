@@ -158,3 +158,10 @@ test "--svg saves a sheet as well, but never over the frame" with scenarios {
     expect run_command("corner base mast --svg none/out.svg").exit_code == 3
   })
 }
+
+test "--svg doesn't replace a frame that came on standard input" with scenarios {
+  with_tool(() => {
+    expect run_command("- base mast --svg corner", input: stocked).exit_code == 2
+    expect read_file("corner") == stocked
+  })
+}
