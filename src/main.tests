@@ -1,5 +1,5 @@
 // These tests run the real main on a simulated machine.
-import server/scenarios { CommandResult, read_file, run_command }
+import server/scenarios { CommandResult, read_file, run_command, write_file }
 import ./helpers { corner }
 import ./printout { build_each }
 import ./samples { Layout, Sample }
@@ -163,5 +163,39 @@ test "--svg doesn't replace a frame that came on standard input" with scenarios 
   with_tool(() => {
     expect run_command("- base mast --svg corner", input: stocked).exit_code == 2
     expect read_file("corner") == stocked
+  })
+}
+
+test "no file that holds any of the frame is lost, however the frame is passed" with scenarios {
+  opening = each("", "\n", "  ", "\u{feff}", "# <svg> goes here\n")
+  lines = (opening + stocked).lines().map(line => "{line}\n")
+  whole = lines.join("")
+  with_tool(() => {
+    write_file("whole", whole)
+    for (source, input) in [("whole", ""), ("./whole", ""), ("-", whole[..])] {
+      expect run_command("{source} base mast --svg whole", input: input).exit_code == 2
+      expect read_file("whole") == whole
+    }
+
+    // A pipe may have joined several files.
+    for start in 0..lines.size {
+      for end in start + 1..=lines.size {
+        piece = lines[start..end].join("")
+        write_file("piece", piece)
+        expect run_command("- base mast --svg piece", input: whole).exit_code == 2
+        expect read_file("piece") == piece
+      }
+    }
+  })
+}
+
+test "--svg replaces an empty file or an earlier drawing" with scenarios {
+  earlier = each("", "<?xml version='1.0'?>\n<svg/>")
+  with_tool(() => {
+    write_file("out.svg", earlier)
+    for top in [3, 1] {
+      expect run_command("- base mast -n {top} --svg out.svg", input: stocked).exit_code == 0
+      expect read_file("out.svg")?.count("Option ") == top
+    }
   })
 }
