@@ -18,6 +18,7 @@
 5. An option never uses more parts than I own.
 6. An option joins the two members that I named, and leaves my frame as it was.
 7. Options with fewer parts come first, and then those closest to my slope.
+8. A drawing is never saved over my frame.
 
 ## Other rules
 - A beam is one step wide, with rounded ends. Beams on a layer may touch.
@@ -41,3 +42,4 @@
   It names only pins if those are enough, and a beam with half-step holes only if no plain one will do.
   It isn't always the fewest parts to get. No SVG file is written then.
 - A drawing shows the frame up to 4 steps around the brace, and shrinks if that's over 22 steps across.
+- `--svg` replaces a file only if it's empty or begins with `<`, as a drawing does. Otherwise it exits with 2.

@@ -61,7 +61,7 @@ are half a step out, and drawings to scale:
 | `-n`, `--top` | How many options to show. It's 5 by default. |
 | `--straight` | Leave out elbows. |
 | `--every-place` | Also show the same brace slid to other holes. |
-| `--svg FILE` | Also draw the options to scale in that file. |
+| `--svg FILE` | Also draw the options to scale in that file. It may replace an earlier drawing, but never your frame. |
 
 It exits with 1 if nothing fits, and says which parts would help if it can. It exits with 2 for bad
 input, and 3 if it can't write.

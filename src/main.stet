@@ -75,12 +75,19 @@ fn print(text: Str) {
   io.write_stdout(text) catch e { fail Failure.write_failed("the output is incomplete: {e}") }
 }
 
-fn save_sheet(out: Path, frame_file: Path?, svg: Str) {
-  if frame_file is some(input) and io.is_same_file(input, out) {
-    fail Failure.bad_input("--svg names the frame's own file")
+// Whether it's a file with something in it that isn't markup. No frame begins with "<".
+fn holds_other_work(path: Path) -> Bool {
+  stat = io.stat(path) else return false
+  stat.kind is :file and io.open(path).read_exact(0, 1) is some(start) and start[0] != '<'
+}
+
+// A frame that's piped in could have come from any file, so comparing names wouldn't protect it.
+fn save_sheet(out: cli.File, svg: Str) {
+  if holds_other_work(out.path()) {
+    fail Failure.bad_input("--svg won't replace {out.text()}, which isn't a drawing")
   }
 
-  io.save_or_print(out, add => add(svg))
+  io.save_or_print(out.path(), add => add(svg))
 }
 
 spec fn is_as_asked(option: Option, frame: Frame, options: Options) -> Bool {
@@ -112,7 +119,7 @@ fn run(options: Options) -> u8 {
   }
 
   if options.svg is some(out) {
-    save_sheet(out.path(), options.frame.path(), sheet(frame, request, found)) catch io.Error(e) {
+    save_sheet(out, sheet(frame, request, found)) catch io.Error(e) {
       fail Failure.write_failed("{out.text()}: {e.reason}")
     }
   }

@@ -153,7 +153,7 @@ test "--svg saves a sheet as well, but never over the frame" with scenarios {
     expect read_file("empty.svg") is none
 
     expect run_command("corner base mast --svg ./corner")
-      == refusal("--svg names the frame's own file")
+      == refusal("--svg won't replace ./corner, which isn't a drawing")
     expect read_file("corner") == stocked
     expect run_command("corner base mast --svg none/out.svg").exit_code == 3
   })

@@ -21,6 +21,14 @@ grep -E '^  (beam|pin) ' first >> frame
 grep -q 'pin base 5 to brace2' second
 if grep -E 'pin (base 9|mast 7) ' second; then exit 1; fi
 
+# The drawing isn't saved over the frame, even by way of standard input and a link.
+cp frame kept
+ln -s frame link
+code=0
+"$PROGRAM" - base mast --svg link < frame > refused 2>&1 || code=$?
+[ "$code" = 2 ]
+cmp frame kept
+
 # With no spares, it exits with 1.
 code=0
 grep -v spare frame | "$PROGRAM" - base mast > third || code=$?
