@@ -51,3 +51,14 @@ test "a frame's beam is drawn leaning the way that it does" {
     [(3, 4), (-3, -4), (-3, 4), (3, -4)].map(((x, y)) => stroke_for(beam(6, (0, 0), (x, y), 1)))
   expect strokes == ['/', '/', '\\', '\\']
 }
+
+test "both pins of a short lap are lettered" {
+  lines = best_sketch("""
+    beam low: 2 holes, hole 1 at (0, 0), toward (-1, 0), layer 1
+    beam high: 2 holes, hole 1 at (2.5, 6), toward (3, 6), layer 4
+    spare 2 beams of 8 half-step holes
+    spare 4 pins of 2 layers
+    """)
+
+  expect ["A", "B", "C", "D"].filter(letter => not lines.join("").contains(letter)) == []
+}
