@@ -1,8 +1,8 @@
-// Small random frames, each of four beams, and two members to join.
+// Frames with two members to join. The random ones are small, and have four beams each.
 
 import random
 import ./frame { Frame, read_frame }
-import ./grid { steps_text }
+import ./grid { steps_text, triangles_up_to }
 import ./search { Request }
 import ./slope { parse_slope }
 
@@ -117,4 +117,34 @@ fn rail_beams(edit rng: random.Rng) -> Text {
 fn level_beam(name: Str, holes: Int, x: Int, y: Int, layer: Int) -> Text {
   "beam {name} {holes} holes hole 1 at {steps_text(x)} {steps_text(y)}"
     + " toward {steps_text(x + 1)} {steps_text(y)} layer {layer}\n"
+}
+
+// Frames whose braces have pins close together, in drawings of many scales. The members come first.
+pub fn crowded_samples() -> List<Sample> {
+  var texts = List<Text>()
+
+  // Splices in every direction, whose beams are only just long enough.
+  for triangle in triangles_up_to(53) {
+    holes = triangle.length / 2 + 2
+    texts.push(
+      level_beam("low", 2, 0, 0, 1)
+        + level_beam("high", 2, triangle.shift.run, triangle.shift.rise, 4)
+        + "spare 2 beams of {holes} half-step holes\nspare 4 pins of 2 layers\n"
+    )
+  }
+
+  // Small braces of each kind, whose long beams shrink the drawing.
+  for holes in [14, 49, 99, 300] {
+    for pins in ["", "spare 2 pins of 3 layers"] {
+      texts.push("""
+        beam base: 11 half-step holes, hole 1 at (0, 0), toward (1, 0), layer 1
+        beam mast: 11 half-step holes, hole 1 at (0, 0), toward (0, 1), layer 2
+        spare 2 beams of {holes} half-step holes
+        spare 4 pins of 2 layers
+        {pins}
+        """)
+    }
+  }
+
+  texts.map(text => Sample { text, frame: read_frame(text), start: 0, end: 1 })
 }

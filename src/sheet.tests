@@ -1,5 +1,5 @@
 import ./frame { read_frame }
-import ./samples { Layout, Sample }
+import ./samples { Layout, Sample, crowded_samples }
 import ./search { find_options }
 import ./slope { Slope }
 
@@ -57,6 +57,49 @@ test "each option has its words, and its beams have the colors that the key give
         } else {
           expect after is not none and before.cut_last('#').1?.first_bytes(6) == colors[at][1..]
         }
+      }
+    }
+  }
+}
+
+// The x and y of a pin's letter, as they're written in the picture.
+fn letter_in(svg: Str, letter: Char) -> (Text, Text)? {
+  (before, after) = svg.cut_text(">{letter}</text>")
+  _ = try after
+  values = (try before.cut_last('<').1).split('\'').list()
+  (values[1], values[3])
+}
+
+fn number_in(text: Str) -> F64 { text.to_float() else panic("{text} isn't a number") }
+
+test "every pin's letter is in the clear, and is on its pin or has a line to it, at any scale" {
+  set_time_limit(120s)
+  for sample in crowded_samples() {
+    for option in find_options(sample.frame, sample.request()) {
+      board = Board { window: window_around(option.brace) }
+      svg = picture(board, option.brace, sample.request()).xml()
+      var middles = List<(F64, F64)>()
+      for at, pin in option.brace.pins() {
+        letter = "ABCD".char_list()[at]
+        (x, y) = letter_in(svg, letter) else panic("{letter} isn't drawn")
+        place = place_of(pin.shaft.spot())
+        line = "<line x1='{board.x(place)}' y1='{board.y(place)}' x2='{x}' y2='{y}'"
+        sample.check(
+          (x, y) == (board.x(place), board.y(place)) or svg.contains(line),
+          "{letter} to lead to its pin",
+        )
+
+        // A letter reaches 5 pixels from its middle, on a disk that reaches 9.
+        (across, down) = (number_in(x), number_in(y))
+        sample.check(
+          9.0 <= across <= F64(board.width() - 9) and 9.0 <= down <= F64(board.height() - 9),
+          "{letter} to be on the board",
+        )
+        sample.check(
+          middles.all(other => (other.0 - across).hypot(other.1 - down) >= 14.0),
+          "{letter} to cover no other letter",
+        )
+        middles.push((across, down))
       }
     }
   }

@@ -1,5 +1,6 @@
 import ./frame { read_frame }
 import ./helpers { beam }
+import ./samples { crowded_samples }
 import ./search { Request, find_options }
 import ./slope { Slope }
 
@@ -61,4 +62,40 @@ test "both pins of a short lap are lettered" {
     """)
 
   expect ["A", "B", "C", "D"].filter(letter => not lines.join("").contains(letter)) == []
+}
+
+// Where the letter is in the drawing, as a row and a column. The board's left edge is column 0.
+fn cells_of(lines: [Text], letter: Char) -> List<(Int, Int)> {
+  labels = lines[lines.size - 1]
+  margin = labels.size - labels.trim_start().size
+  var cells = List<(Int, Int)>()
+  for row, line in lines {
+    for column, mark in line.char_list() {
+      if mark == letter { cells.push((row, column - margin)) }
+    }
+  }
+
+  cells
+}
+
+test "every pin has its letter, in its own character or the next, at any scale" {
+  set_time_limit(120s)
+  for sample in crowded_samples() {
+    for option in find_options(sample.frame, sample.request()) {
+      lines = sketch(option.brace)
+      window = window_around(option.brace)
+      for at, pin in option.brace.pins() {
+        place = place_of(pin.shaft.spot())
+        row = nearest(2.0 * (F64(window.top) - place.y) / F64(window.stride))
+        column = nearest(4.0 * (place.x - F64(window.left)) / F64(window.stride))
+        letter = "ABCD".char_list()[at]
+        sample.check(
+          cells_of(lines, letter) is [cell]
+            and (cell.0 - row).abs() <= 1
+            and (cell.1 - column).abs() <= 1,
+          "{letter} at its pin in\n{lines.join("\n")}\n",
+        )
+      }
+    }
+  }
 }
