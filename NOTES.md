@@ -42,4 +42,6 @@
   It names only pins if those are enough, and a beam with half-step holes only if no plain one will do.
   It isn't always the fewest parts to get. No SVG file is written then.
 - A drawing shows the frame up to 4 steps around the brace, and shrinks if that's over 22 steps across.
+- Every pin of a brace has its letter in both drawings. One that would hide another moves to the next
+  character in the terminal, and to one side on the sheet, with a line to its pin.
 - `--svg` replaces a file only if it's empty or begins with `<`, as a drawing does. Otherwise it exits with 2.

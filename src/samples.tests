@@ -134,7 +134,7 @@ pub fn crowded_samples() -> List<Sample> {
   }
 
   // Small braces of each kind, whose long beams shrink the drawing.
-  for holes in [14, 49, 99, 300] {
+  for holes in [14, 49, 99, 300, 1000] {
     for pins in ["", "spare 2 pins of 3 layers"] {
       texts.push("""
         beam base: 11 half-step holes, hole 1 at (0, 0), toward (1, 0), layer 1

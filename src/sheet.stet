@@ -6,15 +6,18 @@ import ./brace { Brace }
 import ./frame { Frame }
 import ./report { build_lines, facts, names_with, title }
 import ./search { Option, Request }
-import ./view { Place, Window, ends_of, pin_letter, place_of, window_around }
+import ./view { Place, Window, ends_of, lettered_places, place_of, window_around }
 
 // These are in pixels.
 const sheet_width = 920
 const padding = 24
 const mark_spacing = 32
 const line_height = 20
+const letter_gap = 15.0
+const letter_sidestep = 22.0
 
 const board_color = "#f4ead8"
+const pin_color = "#b3202c"
 const bystander_color = "#a9afb6"
 const member_colors: [Str] = ["#4f86c6", "#8b72be"]
 const brace_colors: [Str] = ["#f08a24", "#3fae6b"]
@@ -89,6 +92,40 @@ fn pegboard(board: Board) -> List<Html> {
   shapes
 }
 
+// Where to draw a pin's letter: on the pin, or else off to one side. These places are twice the gap
+// apart, so each earlier letter can rule out only one.
+fn Board.clear_place(self, pin: Place, taken: [Place]) -> Place {
+  (gap, aside) = (letter_gap / @step(), letter_sidestep / @step())
+  [(0.0, 0.0), (aside, aside), (-aside, -aside), (-aside, aside), (aside, -aside)]
+      .map(((run, rise)) => Place { x: pin.x + run, y: pin.y + rise })
+      .first_where(place => taken.all(other => (other.x - place.x).hypot(other.y - place.y) >= gap))
+    else panic("a brace has at most four pins")
+}
+
+// A letter that's off to one side has a line to its pin, which goes under all the letters.
+fn letters(board: Board, brace: Brace) -> List<Html> {
+  var lines = List<Html>(), disks = List<Html>(), taken = List<Place>()
+  for (letter, pin) in lettered_places(brace) {
+    place = board.clear_place(pin, taken)
+    taken.push(place)
+    if place != pin {
+      lines.push("""
+        <line x1='{board.x(pin)}' y1='{board.y(pin)}' x2='{board.x(place)}' y2='{board.y(place)}'
+          stroke='{pin_color}' stroke-width='3' stroke-linecap='round'/>
+        """)
+    }
+
+    text = "{letter}"
+    disks.push(board.dot(place, 9.0, pin_color))
+    disks.push("""
+      <text x='{board.x(place)}' y='{board.y(place)}' dy='4' text-anchor='middle'
+        font-size='12' font-weight='bold' fill='white'>{text}</text>
+      """)
+  }
+
+  lines + disks
+}
+
 fn picture(board: Board, brace: Brace, request: Request) -> Html {
   beams = brace.assembly.beams
   var shapes = pegboard(board)
@@ -100,16 +137,7 @@ fn picture(board: Board, brace: Brace, request: Request) -> Html {
     shapes.push(board.dot(place_of(pin.shaft.spot()), 0.22 * board.step(), "#39424c"))
   }
 
-  for at, pin in brace.pins() {
-    place = place_of(pin.shaft.spot())
-    letter = "{pin_letter(at)}"
-    shapes.push(board.dot(place, 9.0, "#b3202c"))
-    shapes.push("""
-      <text x='{board.x(place)}' y='{board.y(place)}' dy='4' text-anchor='middle'
-        font-size='12' font-weight='bold' fill='white'>{letter}</text>
-      """)
-  }
-
+  shapes.append(letters(board, brace))
   Html.join(shapes)
 }
 

@@ -74,6 +74,7 @@ fn number_in(text: Str) -> F64 { text.to_float() else panic("{text} isn't a numb
 
 test "every pin's letter is in the clear, and is on its pin or has a line to it, at any scale" {
   set_time_limit(120s)
+  var moved = Set<Char>()
   for sample in crowded_samples() {
     for option in find_options(sample.frame, sample.request()) {
       board = Board { window: window_around(option.brace) }
@@ -100,7 +101,11 @@ test "every pin's letter is in the clear, and is on its pin or has a line to it,
           "{letter} to cover no other letter",
         )
         middles.push((across, down))
+        if (x, y) != (board.x(place), board.y(place)) { moved.add(letter) }
       }
     }
   }
+
+  // Every letter had to give way somewhere, but never the first.
+  expect moved.keys().sorted() == ['B', 'C', 'D']
 }

@@ -2,13 +2,14 @@
 
 import ./beams { Beam }
 import ./brace { Brace }
-import ./view { Place, Window, ends_of, nearest, pin_letter, place_of, window_around }
+import ./view { Place, Window, ends_of, lettered_places, nearest, place_of, window_around }
 
 pub const legend = "o is a hole, * a pin of the frame, █ the brace, and A to D its pins."
 
 // A character is about twice as tall as it's wide, so these make the grid square.
 const columns_per_mark = 4
 const rows_per_mark = 2
+const aspect = F64(columns_per_mark / rows_per_mark)
 
 type Canvas { window: Window, rows: List<List<Char>> }
 
@@ -30,10 +31,29 @@ fn Canvas.row(self, place: Place) -> F64 {
   (F64(@window.top) - place.y) * F64(rows_per_mark) / F64(@window.stride)
 }
 
+fn Canvas.has(self, row: Int, column: Int) -> Bool {
+  0 <= row < @rows.size and 0 <= column < @rows[row].size
+}
+
 // What's outside the window is left out.
 fn Canvas.put(edit self, place: Place, mark: Char) {
   (row, column) = (nearest(@row(place)), nearest(@column(place)))
-  if 0 <= row < @rows.size and 0 <= column < @rows[row].size { @rows[row][column] = mark }
+  if @has(row, column) { @rows[row][column] = mark }
+}
+
+// Two pins may fall in one character, so a letter takes the closest that has no letter yet.
+fn Canvas.put_letter(edit self, place: Place, letter: Char) {
+  (y, x) = (@row(place), @column(place))
+  var free = List<(Int, Int)>()
+  for row in [0, -1, 1].map(step => nearest(y) + step) {
+    for column in [0, -1, 1].map(step => nearest(x) + step) {
+      if @has(row, column) and @rows[row][column] is not 'A'..='D' { free.push((row, column)) }
+    }
+  }
+
+  closest = free.min_by(((row, column)) => (F64(column) - x).hypot((F64(row) - y) * aspect))
+    else panic("even a corner has room for four letters")
+  @rows[closest.0][closest.1] = letter
 }
 
 // Places along a beam, one for each row or column that it crosses.
@@ -70,7 +90,6 @@ const half_width = 0.75
 // Whether a place, given in columns and rows, is inside the line that stands for the beam.
 fn Canvas.is_inked(self, beam: Beam, column: F64, row: F64) -> Bool {
   (first, last) = ends_of(beam)
-  aspect = F64(columns_per_mark / rows_per_mark)
   (x, y) = (column - @column(first), (row - @row(first)) * aspect)
   (run, rise) = (@column(last) - @column(first), (@row(last) - @row(first)) * aspect)
   share = ((x * run + y * rise) / (run * run + rise * rise)).clamp(0.0, 1.0)
@@ -130,7 +149,7 @@ pub fn sketch(brace: Brace) -> List<Text> {
 
   // The brace is drawn over the frame, whatever its layer, so that none of it is hidden.
   canvas.draw_brace(brace.beams())
-  for at, pin in brace.pins() { canvas.put(place_of(pin.shaft.spot()), pin_letter(at)) }
+  for (letter, place) in lettered_places(brace) { canvas.put_letter(place, letter) }
 
   canvas.lines()
 }

@@ -1,7 +1,7 @@
 import ./frame { read_frame }
 import ./helpers { beam }
 import ./samples { crowded_samples }
-import ./search { Request, find_options }
+import ./search { Kind, Request, find_options }
 import ./slope { Slope }
 
 fn best_sketch(text: Str) -> List<Text> {
@@ -80,6 +80,7 @@ fn cells_of(lines: [Text], letter: Char) -> List<(Int, Int)> {
 
 test "every pin has its letter, in its own character or the next, at any scale" {
   set_time_limit(120s)
+  var moved = Set<(Kind, Char)>()
   for sample in crowded_samples() {
     for option in find_options(sample.frame, sample.request()) {
       lines = sketch(option.brace)
@@ -95,7 +96,12 @@ test "every pin has its letter, in its own character or the next, at any scale" 
             and (cell.1 - column).abs() <= 1,
           "{letter} at its pin in\n{lines.join("\n")}\n",
         )
+        if cells_of(lines, letter) != [(row, column)] { moved.add((option.kind, letter)) }
       }
     }
   }
+
+  // Letters gave way in braces of every kind, but never the first.
+  expect Kind.all.all(kind => moved.has((kind, 'B')))
+  expect not Kind.all.any(kind => moved.has((kind, 'A')))
 }

@@ -60,3 +60,13 @@ pub fn window_around(brace: Brace) -> Window {
 
 // The letter that marks one of a brace's pins.
 pub fn pin_letter(position: Size) -> Char { ['A', 'B', 'C', 'D'][position] }
+
+// The letters to draw, and where their pins are. If two are too close, the later one gives way, so
+// the pins in the members come first.
+pub fn lettered_places(brace: Brace) -> List<(Char, Place)> {
+  pins = brace.pins()
+  List
+    .filled_by(pins.size, at => at)
+    .sorted_by(at => 0 < at < pins.size - 1)
+    .map(at => (pin_letter(at), place_of(pins[at].shaft.spot())))
+}
