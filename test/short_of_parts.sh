@@ -16,12 +16,26 @@ END
   code=0
   timeout 30 "$PROGRAM" frame base mast "$@" > out || code=$?
   if [ "$code" != 1 ]; then
-    echo "exit $code, where 124 is a timeout, for $spares $*"
+    echo "exit $code, where 124 is a timeout, with $* $spares"
     exit 1
   fi
   grep -q 'One would fit if you also had' out
 }
 
-# One beam would need a longer pin here, and there's no second beam.
+many_beams=$(for holes in 3 5 7 9 11 13 15 25 35 50 75 100 500 1000; do
+  echo "spare 2 beams of $holes holes"
+  echo "spare 2 beams of $holes half-step holes"
+done)
+
+# One beam would need a pin of each length here. An elbow takes two beams and three short pins, and a
+# splice takes a fourth pin. Each of these stocks is short in another way.
+expect_nothing_fits 'spare 9 pins of 2 layers'
+expect_nothing_fits "$many_beams"
+expect_nothing_fits "$many_beams
+spare 9 pins of 3 layers"
+expect_nothing_fits "$many_beams
+spare 2 pins of 2 layers"
+expect_nothing_fits "$many_beams
+spare 3 pins of 2 layers" --straight
 expect_nothing_fits 'spare 1 beam of 1000 holes
 spare 9 pins of 2 layers'
