@@ -52,6 +52,11 @@ pub fn Stock.beam_sizes(self) -> List<BeamSize> {
   sizes.sorted_by(size => (size.span(), size.holes))
 }
 
+pub fn Stock.has_two_beams(self) -> Bool {
+  sizes = @beam_sizes()
+  sizes.size > 1 or sizes.any(size => @count(:beam(size)) > 1)
+}
+
 // The lengths of the pins in stock, shortest first.
 pub fn Stock.pin_lengths(self) -> List<Int> {
   @counts

@@ -152,7 +152,8 @@ fn find_single(frame: Frame, span: Span) -> Fit? {
   none
 }
 
-// What the search for two-beam braces works out just once.
+// What the search for two-beam braces works out just once. A kind that the spares can't make has no
+// layers, and isn't searched for.
 data Reach {
   longest: Side,
   triangles: List<Triangle>,
@@ -164,6 +165,10 @@ fn reach_of(frame: Frame, request: Request) -> Reach {
   longest = frame.spares.beam_sizes().last()?.span() else 0
   start = frame.assembly.beams[request.start].layer
   end = frame.assembly.beams[request.end].layer
+  if not frame.spares.has_two_beams() {
+    return Reach { longest, triangles: [], elbow_layers: [], splice_layers: [] }
+  }
+
   Reach {
     longest,
     triangles: triangles_up_to(longest),
@@ -188,6 +193,8 @@ fn find_elbow(frame: Frame, span: Span, reach: Reach) -> Fit? {
 
 fn find_splice(frame: Frame, span: Span, reach: Reach) -> Fit? {
   claim if result is some(fit) { span.is_bridged_by(fit, :splice, frame) }
+
+  if reach.splice_layers.is_empty() { return none }
 
   length = try Offset.of(try span.shift.triangle()?.length)
   laps = laps_along(length, frame.spares)
