@@ -9,6 +9,17 @@
 - **Is an elbow a brace?** It fits without strain, but it's a hinge, so it can't stiffen a frame by
   itself. It's offered, with a warning, beside two beams that are spliced in a straight line.
 - **Are pins parts?** Here they are: they're counted in the ranking, and the student has to own them.
+- **Are spacers parts?** Here they aren't, and the printout doesn't mention them. Two pins that are half
+  a step apart may also cross the same empty layer, where two spacers a step wide wouldn't fit.
+- **Should a hinge come before a rigid brace?** Here fewer parts always win, so elbows can fill the list.
+  Without its long pins, examples/corner.txt has 23 elbows before its first splice.
+- **Should the advice be the least to get?** Here it's for one beam, and then the closest slope and the
+  shortest pins. So it may name two pins where one longer pin would do, or a beam where more pins would
+  make a splice. If only two beams could fit, there's no advice.
+- **Should an earlier drawing be kept when nothing fits?** Here it is, though it may use parts that are gone.
+- **How long may a blocked search take?** If other beams wall the members off on every layer, all the
+  two-beam braces are tried. With half-step holes and six layers, that's 2 s for beams of 35 steps and
+  20 s for 100. For 1,000 it's minutes or more.
 
 ## Rules that must always hold
 1. Every pin joins holes that line up exactly, so nothing has to be forced.
@@ -24,7 +35,7 @@
 - A beam is one step wide, with rounded ends. Beams on a layer may touch.
 - A pin is exactly as long as the layers that it joins and crosses. A longer one isn't used in its place.
 - Pins that share a layer are at least half a step apart. Where a pin crosses an empty layer, it keeps
-  a step from every beam's middle, to leave room for a spacer. Spacers aren't counted as parts.
+  a step from every beam's middle, to leave room for a spacer.
 - A pin of the frame may pass through a third beam's hole. A new pin never does, and a new beam is
   never threaded onto an old pin.
 - A frame that breaks rules 1 to 4 is refused, with the line that's at fault.
@@ -40,7 +51,7 @@
   beams in all. A brace that could slide along the members is shown where its form is best.
 - When nothing fits, the advice is for a one-beam brace of up to 40 steps, with pins of up to 6 layers.
   It names only pins if those are enough, and a beam with half-step holes only if no plain one will do.
-  It isn't always the fewest parts to get. No SVG file is written then.
+  No SVG file is written then.
 - A drawing shows the frame up to 4 steps around the brace, and shrinks if that's over 22 steps across.
 - Every pin of a brace has its letter in both drawings. One that would hide another moves to the next
   character in the terminal, and to one side on the sheet, with a line to its pin.

@@ -63,8 +63,8 @@ are half a step out, and drawings to scale:
 | `--every-place` | Also show the same brace slid to other holes. |
 | `--svg FILE` | Also draw the options to scale in that file. It may replace an earlier drawing, but never your frame. |
 
-It exits with 1 if nothing fits, and says which parts would help if it can. It exits with 2 for bad
-input, and 3 if it can't write.
+It exits with 1 if nothing fits, and says which parts would make a one-beam brace fit, if it finds some.
+It exits with 2 for bad input, and 3 if it can't write.
 
 ## The frame's file
 - A step is the distance between a plain beam's holes. Positions are in whole or half steps, with y up.
@@ -101,14 +101,16 @@ These are proved of the search itself, with no check as it runs:
   proof takes it as given.
 
 The proofs start from the frame as it was read, and end where an option is handed over to be printed or
-drawn. They don't say that any option is found. So the rest is only tested:
+drawn. They don't say that any option is found, or that one is slanted. So the rest is only tested:
 
 | What | How it's tested |
 |-|-|
-| No option is missed, each is in its best form, and no new pin or beam is threaded through another part of your frame | Against trying everything on 3,300 small random frames, with and without `--every-place` and `--straight`. Both sides use the same check for overlap, which is compared with measuring. |
+| No option is missed, each is slanted and in its best form, and no new pin or beam is threaded through another part of your frame | Against trying everything on 3,300 small random frames, with and without `--every-place` and `--straight`. Both sides use the same check for overlap, which is compared with measuring. |
 | The angles that rank the options, and that `--top` keeps the best | On random frames and a large one, for many slopes of each lean, with ties. |
 | The printed order, build lines, notes, parts, slopes, shapes and the drawing's letters | The command runs on 600 random frames. Each option is built from its lines, and measured. |
-| Advice is given whenever it could be, and getting those parts makes a brace fit | Against trying everything, on those of 2,000 random frames where nothing fits, and at its limits. |
+| Advice is given whenever more parts would allow a one-beam brace, and getting them makes it fit | Against trying everything, on those of 2,000 random frames where nothing fits, and at its limits. |
+| Every pin's letter can be read, in both drawings | On short laps in every direction, and drawings that beams of up to 1,000 holes shrink. |
+| `--svg` never replaces your frame | With the frame named or piped in, and with each run of its lines as the file to replace. |
 | Reading beams and spares | On generated lines. |
 | The SVG's words and key | On random frames. |
 | Reading pins and slopes, refusals, and the rest of the drawings | On examples. |
