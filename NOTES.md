@@ -1,25 +1,7 @@
 # Notes
 
 ## Open questions
-- **What is a half-step offset?** Here, the grid has a point every half step, and a beam may have a
-  hole every step or every half step. Both are needed: a beam with whole-step holes can never join
-  two points that are half a step out from each other, since no whole-number triangle has that shape.
-- **Must the joint of a two-beam connection be on the grid?** Here an elbow's must. Two beams could
-  also meet between grid points, at almost any distance, but that isn't searched.
-- **Is an elbow a brace?** It fits without strain, but it's a hinge, so it can't stiffen a frame by
-  itself. It's offered, with a warning, beside two beams that are spliced in a straight line.
-- **Are pins parts?** Here they are: they're counted in the ranking, and the student has to own them.
-- **Are spacers parts?** Here they aren't, and the printout doesn't mention them. Two pins that are half
-  a step apart may also cross the same empty layer, where two spacers a step wide wouldn't fit.
-- **Should a hinge come before a rigid brace?** Here fewer parts always win, so elbows can fill the list.
-  Without its long pins, examples/corner.txt has 23 elbows before its first splice.
-- **Should the advice be the least to get?** Here it's for one beam, and then the closest slope and the
-  shortest pins. So it may name two pins where one longer pin would do, or a beam where more pins would
-  make a splice. If only two beams could fit, there's no advice.
-- **Should an earlier drawing be kept when nothing fits?** Here it is, though it may use parts that are gone.
-- **How long may a blocked search take?** If other beams wall the members off on every layer, all the
-  two-beam braces are tried. With half-step holes and six layers, that's 2 s for beams of 35 steps and
-  20 s for 100. For 1,000 it's minutes or more.
+None.
 
 ## Rules that must always hold
 1. Every pin joins holes that line up exactly, so nothing has to be forced.
@@ -30,8 +12,16 @@
 6. An option joins the two members that I named, and leaves my frame as it was.
 7. Options with fewer parts come first, and then those closest to my slope.
 8. A drawing is never saved over my frame.
+9. A frame is called stiff exactly when no beam can start to move against another, and each planned
+   brace takes away one way to move.
+10. A plan's braces all fit at once, and together use no more parts than I own.
+11. `--save` never overwrites my work.
 
 ## Other rules
+- The grid has a point every half step. An elbow's joint is on it, so beams that would meet between
+  grid points aren't searched for.
+- Spacers aren't parts, and the printout doesn't mention them. Two pins that are half a step apart may
+  cross the same empty layer.
 - A beam is one step wide, with rounded ends. Beams on a layer may touch.
 - A pin is exactly as long as the layers that it joins and crosses. A longer one isn't used in its place.
 - Pins that share a layer are at least half a step apart. Where a pin crosses an empty layer, it keeps
@@ -51,8 +41,18 @@
   beams in all. A brace that could slide along the members is shown where its form is best.
 - When nothing fits, the advice is for a one-beam brace of up to 40 steps, with pins of up to 6 layers.
   It names only pins if those are enough, and a beam with half-step holes only if no plain one will do.
-  No SVG file is written then.
+  It's for the closest slope and the shortest pins, so it isn't always the least to get.
+- When nothing fits, or a plan has no braces, no SVG file is written, and an earlier one stays.
+- A search has no time limit. If the members are walled off on every layer, it tries every two-beam brace.
 - A drawing shows the frame up to 4 steps around the brace, and shrinks if that's over 22 steps across.
 - Every pin of a brace has its letter in both drawings. One that would hide another moves to the next
   character in the terminal, and to one side on the sheet, with a line to its pin.
 - `--svg` replaces a file only if it's empty or begins with `<`, as a drawing does. Otherwise it exits with 2.
+- A plan's ties go to the earlier first member, the earlier second member, the lower hole of the first,
+  and then of the second. A brace is never pinned to an earlier brace of the same plan.
+- `Parts in all:` lists beams before pins, each in order of first use.
+- `--save` changes only the number in a `spare` line, and keeps a line that reaches 0. Where several lines
+  list a part, the earliest is used up first. The added lines end in CR LF if the frame's do.
+- `--save` refuses the drawing's file even if there's nothing to draw. A folder is a failed write, as it is
+  for `--svg`. The drawing is written first, so if that's refused or fails, nothing is saved.
+- `--check` takes no other option, and `--stiffen` takes only `--slope`, `--svg` and `--save`.
