@@ -1,0 +1,104 @@
+// Linear equations with whole-number factors, which are solved exactly. Each says that a sum of
+// terms is zero. Eliminating multiplies the factors together, so they can be of any size.
+
+import big { Integer, Nat }
+
+data Term { unknown: Size, factor: Integer }
+
+// The terms are in order of their unknowns, and no factor is zero.
+pub type Equation { terms: List<Term> }
+
+// Each pair is an unknown and its factor.
+pub fn Equation.new(pairs: [(Size, Int)]) -> Equation {
+  var sum = Equation { terms: [] }
+  one = Integer.from_int(1)
+  for (unknown, factor) in pairs {
+    alone = Equation { terms: [Term { unknown, factor: Integer.from_int(factor) }] }
+    sum = combine(sum, one, alone, one)
+  }
+
+  sum
+}
+
+fn Equation.add_term(edit self, unknown: Size, take factor: Integer) {
+  if not factor.is_zero() { @terms.push(Term { unknown, factor }) }
+}
+
+// Returns a times x, plus b times y.
+fn combine(a: Equation, x: Integer, b: Equation, y: Integer) -> Equation {
+  var sum = Equation { terms: [] }, i = 0, j = 0
+  while i < a.terms.size or j < b.terms.size {
+    if j == b.terms.size or (i < a.terms.size and a.terms[i].unknown < b.terms[j].unknown) {
+      sum.add_term(a.terms[i].unknown, a.terms[i].factor.mul(x))
+      i += 1
+    } else if i == a.terms.size or b.terms[j].unknown < a.terms[i].unknown {
+      sum.add_term(b.terms[j].unknown, b.terms[j].factor.mul(y))
+      j += 1
+    } else {
+      sum.add_term(a.terms[i].unknown, a.terms[i].factor.mul(x).add(b.terms[j].factor.mul(y)))
+      i += 1
+      j += 1
+    }
+  }
+
+  sum
+}
+
+// Without this, each elimination could double the length of the factors.
+fn lowest_terms(take equation: Equation) -> Equation {
+  var common = Nat.zero()
+  for term in equation.terms {
+    common = common.gcd(term.factor.magnitude)
+    if common.to_u64() == 1 { return equation }
+  }
+
+  divisor = common.to_integer()
+  var reduced = Equation { terms: [] }
+  for term in equation.terms {
+    division = term.factor.div_rem_truncated(divisor) else panic("no factor is zero")
+    if not division.remainder.is_zero() { panic("a common divisor divides every factor") }
+    reduced.add_term(term.unknown, division.quotient)
+  }
+
+  reduced
+}
+
+fn Equation.term_for(self, unknown: Size) -> read Term? {
+  term = try @terms.get(@terms.partition_point(other => other.unknown < unknown))
+  if term.unknown == unknown { term } else { none }
+}
+
+// Uses another equation to take its last unknown out of this one.
+fn Equation.eliminate(edit self, solved: Equation) {
+  pivot = solved.terms.last() else return
+  term = @term_for(pivot.unknown) else return
+  self = lowest_terms(combine(self, pivot.factor, solved, term.factor.neg()))
+}
+
+// Independent equations. Each is filed under its last unknown, which is in none of the others.
+pub type System { solved: Map<Size, Equation> = Map() }
+
+pub fn System.new() -> System { System {} }
+
+// How many of the equations that were added are independent.
+pub fn System.rank(self) -> Size { @solved.size }
+
+// What the equation says about the unknowns that are still free.
+fn System.reduce(self, equation: Equation) -> Equation {
+  var rest = equation
+  for term in equation.terms {
+    if @solved.get(term.unknown) is some(solved) { rest.eliminate(solved) }
+  }
+
+  rest
+}
+
+// Whether the equation holds for every solution, so that adding it would change nothing.
+pub fn System.implies(self, equation: Equation) -> Bool { @reduce(equation).terms.is_empty() }
+
+pub fn System.add(edit self, equation: Equation) {
+  rest = @reduce(equation)
+  pivot = rest.terms.last()?.unknown else return
+  for _, edit solved in @solved { solved.eliminate(rest) }
+  @solved[pivot] = rest
+}
