@@ -1,11 +1,12 @@
-// Frames with two members to join. The random ones are small, and have four beams each.
+// Frames with two members to join, and linkages. The random ones are small.
 
 import random
 import ./frame { Frame, read_frame }
-import ./grid { steps_text, triangles_up_to }
+import ./grid { Point, steps_text, triangles_up_to }
 import ./search { Request }
 import ./slope { parse_slope }
 
+// A random one has four beams.
 pub data Sample { text: Text, frame: Frame, start: Size, end: Size }
 
 pub type Layout = scattered | rails
@@ -147,4 +148,64 @@ pub fn crowded_samples() -> List<Sample> {
   }
 
   texts.map(text => Sample { text, frame: read_frame(text), start: 0, end: 1 })
+}
+
+// The frame's holes that are on the grid.
+fn grid_holes(text: Str) -> List<Point> {
+  read_frame(text).assembly.beams.flat_map(beam => {
+    List.filled_by(beam.size.holes, at => at + 1).filter_map(hole => beam.spot(hole).point())
+  })
+}
+
+// A beam that mostly starts at one of the holes, and often reaches another.
+fn link_line(edit rng: random.Rng, name: Str, holes: [Point]) -> Text {
+  anywhere = Point { x: rng.below(9), y: rng.below(9) }
+  from = if rng.below(8) == 0 { anywhere } else { rng.choice(holes) else anywhere }
+  (run, rise) = rng.choice([(8, 0), (-8, 0), (0, 8), (0, -8), (0, 6), (6, 8), (-8, 6)])
+    else panic("there are some")
+  free = Point { x: from.x + run, y: from.y + rise }
+  reachable = holes.filter(hole => from.shift_to(hole).triangle() is some(way) and way.length <= 13)
+  to = if rng.below(2) == 0 { free } else { rng.choice(reachable) else free }
+  length = from.shift_to(to).triangle()?.length else panic("it's along a triangle")
+  size = if length % 2 == 0 and rng.below(6) > 0 {
+    "{length / 2 + 1 + rng.below(2)} holes"
+  } else {
+    "{length + 1} half-step holes"
+  }
+
+  "beam {name}: {size}, hole 1 at {from}, toward {to}, layer {2 + rng.below(4)}\n"
+}
+
+// A frame of two to seven beams, which are mostly pinned where their holes line up. Some pins pass
+// through a third beam, and some hinges are in a line. The spares often run out.
+pub fn linkage(seed: Int) -> Text {
+  var rng = random.new(u64(seed)), text = ""
+  count = 2 + rng.below(6)
+  for at in 0..count {
+    holes = grid_holes(text)
+    var line = link_line(edit rng, "b{at}", holes)
+    while not can_read(text + line) { line = link_line(edit rng, "b{at}", holes) }
+    text.add(line)
+  }
+
+  beams = read_frame(text).assembly.beams
+  for later, beam in beams {
+    for earlier, other in beams[..later] {
+      for hole in 1..=beam.size.holes {
+        other_hole = other.hole_at(beam.spot(hole)) else continue
+        line = "pin b{earlier} {other_hole} to b{later} {hole}\n"
+        if rng.below(4) > 0 and can_read(text + line) { text.add(line) }
+      }
+    }
+  }
+
+  for _ in 0..3 {
+    text.add("spare {rng.below(4)} beams of {3 + rng.below(7)} {random_spacing(edit rng)}\n")
+  }
+
+  for layers in 2..=4 {
+    text.add("spare {rng.below(32 / layers)} pins of {layers} layers\n")
+  }
+
+  text
 }
