@@ -1,27 +1,30 @@
 // braces FRAME MEMBER MEMBER [--slope SLOPE] [--top N] [--straight] [--every-place] [--svg FILE]
+// braces FRAME --check
 
 import cli
 import io
 import system
 import ./advice { parts_to_get }
 import ./frame { BadLine, Frame, read_frame }
+import ./motion { Motions }
 import ./parts { describe }
-import ./report { option_text }
+import ./report { motion_text, option_text }
 import ./search { Option, Request, find_options }
 import ./sheet { sheet }
 import ./sketch { legend }
-import ./slope { parse_slope }
+import ./slope { Slope, parse_slope }
 
 // Finds diagonal braces between two beams of a frame, whose holes line up exactly.
 data Options {
   frame: cli.FileOrDash,  // the file that lists your beams, pins and spare parts
-  first: Text,            // the name of one beam to join
-  second: Text,           // the name of the other
-  slope: Text = "45deg",  // as 3/4 or 37deg; begin with + or - to choose the lean
-  top: Top = 5,           // how many options to show
-  straight: Bool,         // leave out elbows
-  every_place: Bool,      // also show the same brace at other holes
-  svg: cli.File?,         // also draw the options to scale in this file
+  first: Text?,  // the name of one beam to join
+  second: Text?,  // the name of the other
+  slope: Text?,  // as 3/4 or 37deg; begin with + or - to choose the lean (45deg by default)
+  top: Top?,  // how many options to show (5 by default)
+  straight: Bool,  // leave out elbows
+  every_place: Bool,  // also show the same brace at other holes
+  svg: cli.File?,  // also draw the options to scale in this file
+  check: Bool,  // name no beams, and say what can still move
 }
 
 Options is cli.Cli {
@@ -35,9 +38,39 @@ Options is cli.Cli {
 
 type Top = Int where it >= 1
 
+const default_slope = "45deg"
+const default_top = 5
+
 const exit_nothing_fits: u8 = 1
+const exit_can_move: u8 = 1
 
 type Failure = bad_input(Text) | write_failed(Text)
+
+type Job = join(first: Text, second: Text) | check
+
+// Whether anything is given that's only for listing the braces between two beams.
+fn Options.is_for_members(self) -> Bool {
+  @first is not none or @top is not none or @straight or @every_place
+}
+
+fn Options.job(self) -> Job {
+  if @check {
+    if @is_for_members() or @slope is not none or @svg is not none {
+      fail Failure.bad_input("--check takes only a frame")
+    }
+
+    return :check
+  }
+
+  (some(first), some(second)) =
+    (@first, @second) else fail Failure.bad_input("name two beams to join, or use --check")
+  :join(first, second)
+}
+
+fn Options.wanted_slope(self) -> Slope {
+  parse_slope(@slope else default_slope)
+    else fail Failure.bad_input("--slope has to be like 3/4, or an angle from 0deg to 90deg")
+}
 
 fn load_frame(file: cli.FileOrDash) -> Frame {
   bytes = io.reader_or_stdin(file.path()).read_all() catch e {
@@ -54,18 +87,16 @@ fn find_member(frame: Frame, name: Str) -> Size {
   frame.names.find(name) else fail Failure.bad_input("the frame has no beam named {name}")
 }
 
-fn request_for(frame: Frame, options: Options) -> Request {
-  start = find_member(frame, options.first)
-  end = find_member(frame, options.second)
+fn request_for(frame: Frame, first: Str, second: Str, options: Options) -> Request {
+  start = find_member(frame, first)
+  end = find_member(frame, second)
   if start == end { fail Failure.bad_input("name two different beams to join") }
 
-  slope = parse_slope(options.slope)
-    else fail Failure.bad_input("--slope has to be like 3/4, or an angle from 0deg to 90deg")
   Request {
     start,
     end,
-    slope,
-    top: options.top,
+    slope: options.wanted_slope(),
+    top: options.top else default_top,
     every_place: options.every_place,
     straight: options.straight,
   }
@@ -90,27 +121,28 @@ fn save_sheet(out: cli.File, svg: Str) {
   io.save_or_print(out.path(), add => add(svg))
 }
 
-spec fn is_as_asked(option: Option, frame: Frame, options: Options) -> Bool {
-  start = frame.names.find(options.first) else return false
-  end = frame.names.find(options.second) else return false
+spec fn is_as_asked(option: Option, frame: Frame, first: Str, second: Str) -> Bool {
+  start = frame.names.find(first) else return false
+  end = frame.names.find(second) else return false
   option.brace.suits(frame) and option.brace.joins(start, end)
 }
 
-fn run(options: Options) -> u8 {
+fn join(first: Str, second: Str, options: Options) -> u8 {
   // Whatever is printed or drawn joins the beams that were named, with parts from the frame's file.
   claim before option_text(frame, option, _, _) {
-    load_frame returned frame and is_as_asked(option, frame, options)
+    load_frame returned frame and is_as_asked(option, frame, first, second)
   }
 
   claim before sheet(frame, _, drawn) {
-    load_frame returned frame and every option in drawn { is_as_asked(option, frame, options) }
+    load_frame returned frame
+      and every option in drawn { is_as_asked(option, frame, first, second) }
   }
 
   frame = load_frame(options.frame)
-  request = request_for(frame, options)
+  request = request_for(frame, first, second, options)
   found = find_options(frame, request)
   if found.is_empty() {
-    print("No brace fits between {options.first} and {options.second} with your spare parts.\n")
+    print("No brace fits between {first} and {second} with your spare parts.\n")
     if parts_to_get(frame, request) is some(parts) {
       print("One would fit if you also had {describe(parts)}.\n")
     }
@@ -124,12 +156,32 @@ fn run(options: Options) -> u8 {
     }
   }
 
-  print(
-    "Braces from {options.first} to {options.second}, for a slope of {request.slope}\n{legend}\n\n"
-  )
+  print("Braces from {first} to {second}, for a slope of {request.slope}\n{legend}\n\n")
   for at, option in found { print(option_text(frame, option, at + 1, request.slope)) }
 
   0
+}
+
+fn motions_of(frame: Frame, file: cli.FileOrDash) -> Motions {
+  if frame.names.is_empty() {
+    fail Failure.bad_input("{file.text()}: the frame has no beams")
+  }
+
+  Motions.of(frame.assembly)
+}
+
+fn check(file: cli.FileOrDash) -> u8 {
+  frame = load_frame(file)
+  motions = motions_of(frame, file)
+  print(motion_text(frame, motions))
+  if motions.is_stiff() { 0 } else { exit_can_move }
+}
+
+fn run(options: Options) -> u8 {
+  match options.job() {
+    :join(first, second) => join(first, second, options)
+    :check => check(options.frame)
+  }
 }
 
 fn main() -> u8 {

@@ -65,6 +65,14 @@ pub fn Motions.are_locked(self, one: Size, other: Size) -> Bool {
   each_speed.all(gauge => @system.implies(agreement(one, other, gauge)))
 }
 
+pub fn Motions.is_stiff(self) -> Bool {
+  for beam in 1..@beams {
+    if not @are_locked(0, beam) { return false }
+  }
+
+  true
+}
+
 // The positions of the beams in each group. Groups are in the order of their first beams.
 pub fn Motions.groups(self) -> List<List<Size>> {
   var groups = List<List<Size>>()

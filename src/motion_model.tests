@@ -132,7 +132,7 @@ test "the ways to move and the groups are the model's, on random linkages" {
     motions = Motions.of(assembly)
     (ways, groups) = (motions.ways(), motions.groups())
     expect (text, ways, groups) == (text, model_ways(assembly), model_groups(assembly))
-    expect (ways == 0) == (groups.size == 1)
+    expect motions.is_stiff() == (ways == 0)
 
     counts.add(ways)
     threaded += assembly.pins.count(pin => assembly.beams.count(beam => beam.meets(pin.shaft)) > 2)

@@ -1,10 +1,11 @@
-// Puts an option into words.
+// Puts an option into words, and what a frame can do.
 
 import ./assembly { Hole, Pin }
 import ./beams { Beam }
 import ./brace { Brace }
 import ./frame { Frame }
 import ./grid { Triangle, steps_text }
+import ./motion { Motions }
 import ./parts { describe }
 import ./search { Kind, Option }
 import ./sketch { sketch }
@@ -87,6 +88,18 @@ pub fn option_text(frame: Frame, option: Option, rank: Int, wanted: Slope) -> Te
   for paragraph in [facts(option, wanted), sketch(option.brace), build_lines(frame, option.brace)] {
     for line in paragraph { text.add("  {line}\n") }
     text.add("\n")
+  }
+
+  text
+}
+
+pub fn motion_text(frame: Frame, motions: Motions) -> Text {
+  if motions.is_stiff() { return "The frame is stiff.\n" }
+
+  ways = motions.ways()
+  var text = "The frame can move in {ways} {if ways == 1 { "way" } else { "ways" }}.\n"
+  for at, group in motions.groups() {
+    text.add("  Group {at + 1}: {group.map(beam => frame.names[beam]).join(", ")}\n")
   }
 
   text
