@@ -82,3 +82,23 @@ pub fn attach(frame: Frame, beams: [Beam], pins: [(Hole, Hole)]) -> Brace {
   if not frame.spares.covers(brace.parts()) { fail OutOfStock {} }
   brace
 }
+
+// The names of all the beams, with unused ones for the brace's.
+pub fn names_with(frame: Frame, brace: Brace) -> List<Text> {
+  var names = frame.names, number = 1
+  for _ in brace.beams() {
+    while names.has("brace{number}") { number += 1 }
+    names.push("brace{number}")
+  }
+
+  names
+}
+
+// The frame once the brace is a part of it, and no longer among the spares.
+pub fn braced(frame: Frame, brace: Brace) -> Frame {
+  Frame {
+    assembly: brace.assembly,
+    names: names_with(frame, brace),
+    spares: frame.spares.without(brace.parts()),
+  }
+}

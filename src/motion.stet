@@ -3,7 +3,7 @@
 
 import ./assembly { Assembly }
 import ./equations { Equation, System }
-import ./grid { Spot }
+import ./grid { Point, Spot }
 
 const speeds_per_beam = 3
 
@@ -13,6 +13,12 @@ data Gauge { turn: Int, x: Int, y: Int }
 fn rightward_at(spot: Spot) -> Gauge { Gauge { turn: -spot.y, x: spot.per, y: 0 } }
 
 fn upward_at(spot: Spot) -> Gauge { Gauge { turn: spot.x, x: 0, y: spot.per } }
+
+// The speed along the line through two points, which is the same at both.
+fn along(from: Point, to: Point) -> Gauge {
+  shift = from.shift_to(to)
+  Gauge { turn: from.x * shift.rise - from.y * shift.run, x: shift.run, y: shift.rise }
+}
 
 const each_speed = [
   Gauge { turn: 1, x: 0, y: 0 },
@@ -86,3 +92,13 @@ pub fn Motions.groups(self) -> List<List<Size>> {
 
   groups
 }
+
+// A straight brace, which keeps a point on one beam at its distance from a point on another.
+pub data Strut { one: Size, from: Point, other: Size, to: Point }
+
+fn Strut.equation(self) -> Equation { agreement(@one, @other, along(@from, @to)) }
+
+// Whether the strut would take away a way to move.
+pub fn Motions.would_stretch(self, strut: Strut) -> Bool { not @system.implies(strut.equation()) }
+
+pub fn Motions.add(edit self, strut: Strut) { @system.add(strut.equation()) }

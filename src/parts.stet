@@ -35,6 +35,13 @@ pub fn Stock.covers(self, parts: [Part]) -> Bool {
   parts.all(part => parts.count(other => other == part) <= @count(part))
 }
 
+// What's left after using some pieces that it covers.
+pub fn Stock.without(self, parts: [Part]) -> Stock {
+  var left = self
+  for part in parts { left.set(part, left.count(part) - 1) }
+  left
+}
+
 // The pieces that are left once the stock has run out.
 pub fn Stock.shortfall(self, parts: [Part]) -> List<Part> {
   var missing = List<Part>()

@@ -2,7 +2,7 @@
 
 import ./assembly { Hole, Pin }
 import ./beams { Beam }
-import ./brace { Brace }
+import ./brace { Brace, names_with }
 import ./frame { Frame }
 import ./grid { Triangle, steps_text }
 import ./motion { Motions }
@@ -44,17 +44,6 @@ pub fn facts(option: Option, wanted: Slope) -> List<Text> {
   }
 
   lines
-}
-
-// The names of all the beams, with unused ones for the brace's.
-pub fn names_with(frame: Frame, brace: Brace) -> List<Text> {
-  var names = frame.names, number = 1
-  for _ in brace.beams() {
-    while names.has("brace{number}") { number += 1 }
-    names.push("brace{number}")
-  }
-
-  names
 }
 
 fn beam_line(name: Str, beam: Beam) -> Text {

@@ -6,6 +6,8 @@ import ./parts { BeamSize, Stock }
 
 pub data Ends { start: Anchor, end: Anchor }
 
+pub fn Ends.shift(self) -> Shift { @start.point.shift_to(@end.point) }
+
 // A leg whose one joint is at the far corner of the triangle. Returns none if no beam is that long.
 pub fn leg_along(anchor: Anchor, heading: Triangle) -> Leg? {
   Leg {

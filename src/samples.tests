@@ -168,7 +168,7 @@ fn link_line(edit rng: random.Rng, name: Str, holes: [Point]) -> Text {
   to = if rng.below(2) == 0 { free } else { rng.choice(reachable) else free }
   length = from.shift_to(to).triangle()?.length else panic("it's along a triangle")
   size = if length % 2 == 0 and rng.below(6) > 0 {
-    "{length / 2 + 1 + rng.below(2)} holes"
+    "{length / 2 + 1 + rng.below(6)} holes"
   } else {
     "{length + 1} half-step holes"
   }
@@ -199,12 +199,15 @@ pub fn linkage(seed: Int) -> Text {
     }
   }
 
+  plenty = 1 + 3 * rng.below(2)
   for _ in 0..3 {
-    text.add("spare {rng.below(4)} beams of {3 + rng.below(7)} {random_spacing(edit rng)}\n")
+    text.add(
+      "spare {rng.below(4 * plenty)} beams of {4 + rng.below(8)} {random_spacing(edit rng)}\n"
+    )
   }
 
   for layers in 2..=4 {
-    text.add("spare {rng.below(32 / layers)} pins of {layers} layers\n")
+    text.add("spare {rng.below(32 * plenty / layers)} pins of {layers} layers\n")
   }
 
   text

@@ -80,7 +80,7 @@ spec fn Span.is_bridged_by(self, fit: Fit, kind: Kind, frame: Frame) -> Bool {
 }
 
 // The member's holes that are on the grid, and have room for one of the spare pins.
-fn anchors_of(frame: Frame, member: Size) -> List<Anchor> {
+pub fn anchors_of(frame: Frame, member: Size) -> List<Anchor> {
   claim every anchor in result { is_on(anchor, frame, member) }
 
   beam = frame.assembly.beams[member]
@@ -274,4 +274,13 @@ pub fn best_single(frame: Frame, request: Request) -> Brace? {
   }
 
   none
+}
+
+// The one beam or the splice between two holes, in the form that --every-place shows.
+pub fn straight_option(frame: Frame, kind: Kind, ends: Ends) -> Option? {
+  require kind is not :elbow
+
+  splice_layers = layers_for_two(ends.start.layer, ends.end.layer, 2, frame.spares)
+  reach = Reach { longest: 0, triangles: [], elbow_layers: [], splice_layers }
+  find_option(frame, kind, Span { shift: ends.shift(), places: [ends] }, reach)
 }

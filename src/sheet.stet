@@ -2,9 +2,9 @@
 
 import markup
 import ./beams { Beam }
-import ./brace { Brace }
+import ./brace { Brace, names_with }
 import ./frame { Frame }
-import ./report { build_lines, facts, names_with, title }
+import ./report { build_lines, facts, title }
 import ./search { Option, Request }
 import ./view { Place, Window, ends_of, lettered_places, place_of, window_around }
 

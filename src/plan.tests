@@ -1,0 +1,100 @@
+// Compares each plan with the ticket's rule, followed slowly: for every brace, list the options
+// between all pairs of beams afresh, build each, and count the ways that it leaves.
+
+import ./frame { read_frame }
+import ./motion_model { model_ways }
+import ./report { build_lines }
+import ./samples { linkage }
+import ./search { Request, find_options }
+import ./slope { parse_slope }
+
+fn plan_for(frame: Frame, slope: Slope) -> Plan {
+  plan_braces(frame, Motions.of(frame.assembly), slope)
+}
+
+data Rank { parts: Int, miss: Int, shortness: Int, members: (Int, Int), holes: (Int, Int) }
+
+Rank is Ordered
+
+fn rank_of(option: Option, slope: Slope) -> Rank {
+  [first, .., last] = option.brace.pins() else panic("a brace has a pin at each end")
+  Rank {
+    parts: option.brace.parts().size,
+    miss: slope.miss(option.shift),
+    shortness: -option.shift.length_squared(),
+    members: (first.from.beam, last.from.beam),
+    holes: (first.from.number, last.from.number),
+  }
+}
+
+fn model_step(frame: Frame, members: Size, slope: Slope) -> Option? {
+  var options = List<Option>()
+  for end in 0..members {
+    for start in 0..end {
+      request = Request { start, end, slope, top: 1_000_000, every_place: true, straight: true }
+      options.append(find_options(frame, request))
+    }
+  }
+
+  ways = model_ways(frame.assembly)
+  options
+    .sorted_by(option => rank_of(option, slope))
+    .first_where(option => model_ways(option.brace.assembly) < ways)
+}
+
+fn model_plan(text: Str, slope: Slope) -> List<Option> {
+  var built: Text = text, frame = read_frame(text), options = List<Option>()
+  members = frame.names.size
+  while model_step(frame, members, slope) is some(option) {
+    options.push(option)
+    built.add("{build_lines(frame, option.brace).join("\n")}\n")
+    frame = read_frame(built)
+    for part in options.flat_map(used => used.brace.parts()) {
+      frame.spares.set(part, frame.spares.count(part) - 1)
+    }
+  }
+
+  options
+}
+
+test "a plan takes the best brace that helps each time, and stops only when there's none" {
+  set_time_limit(120s)
+  slope = parse_slope(each("45deg", "+4/3", "-10deg")) else panic("it's a slope")
+  var splices = 0, stiffened = 0, unfinished = 0
+  for seed in 0..600 {
+    text = linkage(seed)
+    frame = read_frame(text)
+    plan = plan_for(frame, slope)
+    expect (text, plan.steps.map(step => step.option)) == (text, model_plan(text, slope))
+
+    for step in plan.steps {
+      expect model_ways(step.option.brace.assembly) == model_ways(step.frame.assembly) - 1
+    }
+
+    expect plan.motions.is_stiff() == (model_ways(plan.whole.assembly) == 0)
+    expect plan.whole.assembly == (plan.steps.last()?.option.brace.assembly else frame.assembly)
+
+    splices += plan.steps.count(step => step.option.kind is :splice)
+    if plan.steps.size > 1 {
+      if plan.motions.is_stiff() { stiffened += 1 } else { unfinished += 1 }
+    }
+  }
+
+  // The samples have the cases that matter.
+  expect splices > 30 and stiffened > 10 and unfinished > 30
+}
+
+test "a brace that's in line with the hinge is passed over" {
+  frame = read_frame("""
+    beam near: 6 holes, hole 1 at (0, 0), toward (-3, -4), layer 1
+    beam far: 6 holes, hole 1 at (0, 0), toward (3, 4), layer 2
+    pin near 1 to far 1
+    spare 1 beam of 11 holes
+    spare 1 pin of 4 layers
+    spare 1 pin of 3 layers
+    """)
+
+  slope = Slope { steepness: 45.0, lean: :either }
+  expect find_options(frame, Request { start: 0, end: 1, slope, top: 1 }).size == 1
+  expect plan_for(frame, slope).steps.is_empty()
+}
