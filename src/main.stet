@@ -1,5 +1,6 @@
 // braces FRAME MEMBER MEMBER [--slope SLOPE] [--top N] [--straight] [--every-place] [--svg FILE]
 // braces FRAME --check
+// braces FRAME --stiffen [--slope SLOPE]
 
 import cli
 import io
@@ -8,7 +9,8 @@ import ./advice { parts_to_get }
 import ./frame { BadLine, Frame, read_frame }
 import ./motion { Motions }
 import ./parts { describe }
-import ./report { motion_text, option_text }
+import ./plan { plan_braces }
+import ./report { motion_text, option_text, plan_text }
 import ./search { Option, Request, find_options }
 import ./sheet { sheet }
 import ./sketch { legend }
@@ -25,6 +27,7 @@ data Options {
   every_place: Bool,  // also show the same brace at other holes
   svg: cli.File?,  // also draw the options to scale in this file
   check: Bool,  // name no beams, and say what can still move
+  stiffen: Bool,  // name no beams, and plan braces for the whole frame
 }
 
 Options is cli.Cli {
@@ -46,7 +49,7 @@ const exit_can_move: u8 = 1
 
 type Failure = bad_input(Text) | write_failed(Text)
 
-type Job = join(first: Text, second: Text) | check
+type Job = join(first: Text, second: Text) | check | stiffen
 
 // Whether anything is given that's only for listing the braces between two beams.
 fn Options.is_for_members(self) -> Bool {
@@ -55,15 +58,23 @@ fn Options.is_for_members(self) -> Bool {
 
 fn Options.job(self) -> Job {
   if @check {
-    if @is_for_members() or @slope is not none or @svg is not none {
+    if @is_for_members() or @slope is not none or @svg is not none or @stiffen {
       fail Failure.bad_input("--check takes only a frame")
     }
 
     return :check
   }
 
-  (some(first), some(second)) =
-    (@first, @second) else fail Failure.bad_input("name two beams to join, or use --check")
+  if @stiffen {
+    if @is_for_members() {
+      fail Failure.bad_input("--stiffen takes no beams' names, --top, --straight or --every-place")
+    }
+
+    return :stiffen
+  }
+
+  (some(first), some(second)) = (@first, @second)
+    else fail Failure.bad_input("name two beams to join, or use --check or --stiffen")
   :join(first, second)
 }
 
@@ -173,14 +184,24 @@ fn motions_of(frame: Frame, file: cli.FileOrDash) -> Motions {
 fn check(file: cli.FileOrDash) -> u8 {
   frame = load_frame(file)
   motions = motions_of(frame, file)
-  print(motion_text(frame, motions))
+  print(motion_text(frame.names, motions))
   if motions.is_stiff() { 0 } else { exit_can_move }
+}
+
+fn stiffen(options: Options) -> u8 {
+  frame = load_frame(options.frame)
+  motions = motions_of(frame, options.frame)
+  slope = options.wanted_slope()
+  plan = plan_braces(frame, motions, slope)
+  print(motion_text(frame.names, motions) + plan_text(frame, plan, slope))
+  if plan.motions.is_stiff() { 0 } else { exit_can_move }
 }
 
 fn run(options: Options) -> u8 {
   match options.job() {
     :join(first, second) => join(first, second, options)
     :check => check(options.frame)
+    :stiffen => stiffen(options)
   }
 }
 

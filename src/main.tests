@@ -274,6 +274,7 @@ test "--check takes a frame with beams, and nothing else" with scenarios {
   with_tool(() => {
     for extra in [
       "base", "base mast", "-s 45deg", "-n 5", "--straight", "--every-place", "--svg a",
+      "--stiffen",
     ] {
       expect run_command("corner --check {extra}") == refusal("--check takes only a frame")
     }
@@ -284,10 +285,285 @@ test "--check takes a frame with beams, and nothing else" with scenarios {
   })
 }
 
-test "without --check, two beams have to be named" with scenarios {
+test "without --check or --stiffen, two beams have to be named" with scenarios {
   with_tool(() => {
     for arguments in ["corner", "corner base"] {
-      expect run_command(arguments) == refusal("name two beams to join, or use --check")
+      expect run_command(arguments)
+        == refusal("name two beams to join, or use --check or --stiffen")
     }
+  })
+}
+
+const posts = """
+  # Two posts that swing on a base.
+  beam base: 15 holes, hole 1 at (0, 0), toward (14, 0), layer 2
+  beam left: 9 holes, hole 1 at (0, 0), toward (0, 8), layer 3
+  beam right: 9 holes, hole 1 at (14, 0), toward (14, 8), layer 3
+  pin base 1 to left 1
+  pin base 15 to right 1
+
+  spare 1 beam of 11 holes  # the red one
+  spare 1 beam of 7 holes
+  spare 3 pins of 2 layers
+  spare 2 pins of 3 layers
+
+  """
+
+const posts_plan = """
+  The frame can move in 2 ways.
+    Group 1: base
+    Group 2: left
+    Group 3: right
+
+  o is a hole, * a pin of the frame, █ the brace, and A to D its pins.
+
+  Brace 1: base to left, one beam, 3 parts
+    Slope: 53.1° falling from end to end, 8.1° off
+    Shape: a 6-8-10 triangle
+    Parts: 1 beam of 11 holes, 1 pin of 2 layers, 1 pin of 3 layers
+
+     8  B▄  ·   ·   ·   ·   ·   ·   ·   ·   ·   ·
+        │██
+     7  o ▀█▄   ·   ·   ·   ·   ·   ·   ·   ·   ·
+        │   ██
+     6  o   ·▀█▄·   ·   ·   ·   ·   ·   ·   ·   ·
+        │      ██
+     5  o   ·   ▀█▄ ·   ·   ·   ·   ·   ·   ·   ·
+        │         ██
+     4  o   ·   ·  ▀█▄  ·   ·   ·   ·   ·   ·   ·
+        │            ██
+     3  o   ·   ·   · ▀█▄   ·   ·   ·   ·   ·   ·
+        │               ██
+     2  o   ·   ·   ·   ·▀█▄·   ·   ·   ·   ·   ·
+        │                  ██
+     1  o   ·   ·   ·   ·   ▀█▄ ·   ·   ·   ·   ·
+        │                     ██
+     0  *───o───o───o───o───o──▀A───o───o───o───o
+        0   1   2   3   4   5   6   7   8   9   10
+
+    beam brace1: 11 holes, hole 1 at (6, 0), toward (0, 8), layer 1
+    pin base 7 to brace1 1      # A at (6, 0), layers 1 to 2
+    pin left 9 to brace1 11     # B at (0, 8), layers 1 to 3
+
+  Brace 2: base to right, one beam, 3 parts
+    Slope: 36.9° rising from end to end, 8.1° off
+    Shape: a 3-4-5 triangle
+    Parts: 1 beam of 7 holes, 1 pin of 2 layers, 1 pin of 3 layers
+
+     8  ·   ·   ·   ·   ·   ·   ·   ·   o   ·
+                                        │
+     7  ·   ·   ·   ·   ·   ·   ·   ·   o   ·
+                                        │
+     6  ·   ·   ·   ·   ·   ·   ·   ·   o   ·
+                                        │
+     5  ·   ·   ·   ·   ·   ·   ·   ·   o   ·
+                                        │
+     4  ·   ·   ·   ·   ·   ·   ·   ·   o   ·
+                                        │▄▄█
+     3  ·   ·   ·   ·   ·   ·   ·   ·  ▄B▀  ·
+                                    ▄█▀▀│
+     2  ·   ·   ·   ·   ·   ·   ·▄▄█▀   o   ·
+                               ▄█▀      │
+     1  ·   ·   ·   ·   ·   ▄█▀▀·   ·   o   ·
+                         ▄▄█▀           │
+     0  *───o───o───o───A▀──o───o───o───*   ·
+        6   7   8   9   10  11  12  13  14  15
+
+    beam brace2: 7 holes, hole 1 at (10, 0), toward (14, 3), layer 1
+    pin base 11 to brace2 1     # A at (10, 0), layers 1 to 2
+    pin right 4 to brace2 6     # B at (14, 3), layers 1 to 3
+
+  Parts in all: 1 beam of 11 holes, 1 beam of 7 holes, 2 pins of 2 layers, 2 pins of 3 layers
+  The frame is stiff.
+
+  """
+
+test "--stiffen prints each brace on the frame with the earlier ones" with scenarios {
+  with_tool(() => {
+    expect run_command("- --stiffen", input: posts) == CommandResult { stdout: posts_plan }
+  })
+}
+
+test "--stiffen adds nothing to a stiff frame" with scenarios {
+  frame = """
+    # The pin at (0, 0) passes through the mast's first hole.
+    beam base: 5 holes, hole 1 at (0, 0), toward (4, 0), layer 1
+    beam mast: 4 holes, hole 1 at (0, 0), toward (0, 3), layer 2
+    beam cover: 5 holes, hole 1 at (0, 0), toward (4, 0), layer 3
+    beam strut: 6 holes, hole 1 at (4, 0), toward (0, 3), layer 4
+    pin base 1 to cover 1
+    pin base 3 to cover 3
+    pin cover 5 to strut 1
+    pin mast 4 to strut 6
+    spare 2 beams of 6 holes
+    spare 4 pins of 2 layers
+    """
+
+  expected = """
+    The frame is stiff.
+
+    """
+
+  with_tool(() => {
+    expect run_command("- --stiffen", input: frame) == CommandResult { stdout: expected }
+  })
+}
+
+test "--stiffen says what still moves when the parts run out" with scenarios {
+  frame = """
+    beam low: 9 holes, hole 1 at (0, 0), toward (8, 0), layer 2
+    beam high: 9 holes, hole 1 at (6, 8), toward (14, 8), layer 2
+    beam left: 11 holes, hole 1 at (0, 0), toward (6, 8), layer 3
+    beam right: 11 holes, hole 1 at (8, 0), toward (14, 8), layer 3
+    beam flag: 5 holes, hole 1 at (10, 8), toward (10, 12), layer 3
+    pin low 1 to left 1
+    pin low 9 to right 1
+    pin high 1 to left 11
+    pin high 9 to right 11
+    pin high 5 to flag 1
+    spare 1 beam of 11 holes
+    spare 4 pins of 2 layers
+    spare 2 pins of 3 layers
+    """
+
+  expected = """
+    The frame can move in 2 ways.
+      Group 1: low
+      Group 2: high
+      Group 3: left
+      Group 4: right
+      Group 5: flag
+
+    o is a hole, * a pin of the frame, █ the brace, and A to D its pins.
+
+    Brace 1: high to flag, one beam, 3 parts
+      Slope: 53.1° rising from end to end, 0.0° off
+      Shape: a 3-4-5 triangle
+      Parts: 1 beam of 11 holes, 1 pin of 2 layers, 1 pin of 3 layers
+
+      16  ·   ·   ·   ·   ·   ·   ·   ·   ·   ·  ▄█   ·
+                                                ██
+      15  ·   ·   ·   ·   ·   ·   ·   ·   ·   ▄█▀ ·   ·
+                                             ██
+      14  ·   ·   ·   ·   ·   ·   ·   ·   ·▄█▀·   ·   ·
+                                          ██
+      13  ·   ·   ·   ·   ·   ·   ·   · ▄█▀   ·   ·   ·
+                                       ██
+      12  ·   ·   ·   ·   ·   ·   ·  ▄B▀  ·   ·   ·   ·
+                                    ██│
+      11  ·   ·   ·   ·   ·   ·   ▄█▀ o   ·   ·   ·   ·
+                                 ██   │
+      10  ·   ·   ·   ·   ·   ·▄█▀·   o   ·   ·   ·   ·
+                              ██      │
+       9  ·   ·   ·   ·   · ▄█▀   ·   o   ·   ·   ·   ·
+                           ██         │
+       8  ·   ·   ·   *───A▀──o───o───*───o───o───o───*
+                    //                              //
+       7  ·   ·   ·/o ·   ·   ·   ·   ·   ·   ·   ·/o ·
+                 o/                              o/
+       6  ·   ·// ·   ·   ·   ·   ·   ·   ·   ·// ·   ·
+              /o                              /o
+       5  · o/·   ·   ·   ·   ·   ·   ·   · o/·   ·   ·
+           /                               /
+       4  o   ·   ·   ·   ·   ·   ·   ·   o   ·   ·   ·
+          3   4   5   6   7   8   9   10  11  12  13  14
+
+      beam brace1: 11 holes, hole 1 at (7, 8), toward (10, 12), layer 1
+      pin high 2 to brace1 1      # A at (7, 8), layers 1 to 2
+      pin flag 5 to brace1 6      # B at (10, 12), layers 1 to 3
+
+    Parts in all: 1 beam of 11 holes, 1 pin of 2 layers, 1 pin of 3 layers
+    The frame can move in 1 way.
+      Group 1: low
+      Group 2: high, flag, brace1
+      Group 3: left
+      Group 4: right
+    No brace that would stiffen it fits with the parts that are left.
+
+    """
+
+  with_tool(() => {
+    expect run_command("- --stiffen --slope +4/3", input: frame)
+      == CommandResult { exit_code: 1, stdout: expected }
+  })
+}
+
+test "--stiffen uses a splice, and never an elbow" with scenarios {
+  frame = """
+    beam base: 11 holes, hole 1 at (0, 0), toward (10, 0), layer 1
+    beam mast: 9 holes, hole 1 at (0, 0), toward (0, 8), layer 2
+    pin base 1 to mast 1
+    spare 2 beams of 7 holes
+    spare 6 pins of 2 layers
+    """
+
+  expected = """
+    The frame can move in 1 way.
+      Group 1: base
+      Group 2: mast
+
+    o is a hole, * a pin of the frame, █ the brace, and A to D its pins.
+
+    Brace 1: base to mast, two beams spliced in a line, 6 parts
+      Slope: 53.1° falling from end to end, 8.1° off
+      Shape: a 6-8-10 triangle
+      Parts: 2 beams of 7 holes, 4 pins of 2 layers
+
+       8  D▄  ·   ·   ·   ·   ·   ·   ·   ·   ·   ·
+          │██
+       7  o ▀█▄   ·   ·   ·   ·   ·   ·   ·   ·   ·
+          │   ██
+       6  o   ·▀█▄·   ·   ·   ·   ·   ·   ·   ·   ·
+          │      ██
+       5  o   ·   ▀█C ·   ·   ·   ·   ·   ·   ·   ·
+          │         ██
+       4  o   ·   ·  ▀█▄  ·   ·   ·   ·   ·   ·   ·
+          │            ██
+       3  o   ·   ·   · B█▄   ·   ·   ·   ·   ·   ·
+          │               ██
+       2  o   ·   ·   ·   ·▀█▄·   ·   ·   ·   ·   ·
+          │                  ██
+       1  o   ·   ·   ·   ·   ▀█▄ ·   ·   ·   ·   ·
+          │                     ██
+       0  *───o───o───o───o───o──▀A───o───o───o───o
+          0   1   2   3   4   5   6   7   8   9   10
+
+      beam brace1: 7 holes, hole 1 at (6, 0), toward (0, 8), layer 2
+      beam brace2: 7 holes, hole 1 at (0, 8), toward (6, 0), layer 1
+      pin base 7 to brace1 1      # A at (6, 0), layers 1 to 2
+      pin brace1 5 to brace2 7    # B, layers 1 to 2
+      pin brace1 7 to brace2 5    # C, layers 1 to 2
+      pin mast 9 to brace2 1      # D at (0, 8), layers 1 to 2
+
+    Parts in all: 2 beams of 7 holes, 4 pins of 2 layers
+    The frame is stiff.
+
+    """
+
+  with_tool(() => {
+    expect run_command("- --stiffen", input: frame) == CommandResult { stdout: expected }
+  })
+}
+
+test "--stiffen says just once what moves, if no brace fits" with scenarios {
+  with_tool(() => {
+    expect run_command("bare --stiffen") == CommandResult {
+      exit_code: 1,
+      stdout: run_command("bare --check").stdout
+        + "No brace that would stiffen it fits with the parts that are left.\n",
+    }
+  })
+}
+
+test "--stiffen refuses what's only for two members, and a frame with no beams" with scenarios {
+  with_tool(() => {
+    for extra in ["base", "base mast", "--top 5", "--straight", "--every-place"] {
+      expect run_command("corner --stiffen {extra}")
+        == refusal("--stiffen takes no beams' names, --top, --straight or --every-place")
+    }
+
+    expect run_command("- --stiffen", input: "") == refusal("-: the frame has no beams")
+    expect run_command("corner --stiffen -s 45")
+      == refusal("--slope has to be like 3/4, or an angle from 0deg to 90deg")
   })
 }

@@ -1,4 +1,4 @@
-// Puts an option into words, and what a frame can do.
+// Puts options, plans and a frame's ways to move into words.
 
 import ./assembly { Hole, Pin }
 import ./beams { Beam }
@@ -7,8 +7,9 @@ import ./frame { Frame }
 import ./grid { Triangle, steps_text }
 import ./motion { Motions }
 import ./parts { describe }
+import ./plan { Plan, Step }
 import ./search { Kind, Option }
-import ./sketch { sketch }
+import ./sketch { legend, sketch }
 import ./slope { Slope, degrees_text }
 import ./view { pin_letter }
 
@@ -18,8 +19,15 @@ table kind_text(kind: Kind) -> Str {
   :splice => "two beams spliced in a line"
 }
 
-pub fn title(option: Option, rank: Int) -> Text {
-  "Option {rank}: {kind_text(option.kind)}, {option.brace.parts().size} parts"
+fn summary(option: Option) -> Text {
+  "{kind_text(option.kind)}, {option.brace.parts().size} parts"
+}
+
+pub fn title(option: Option, rank: Int) -> Text { "Option {rank}: {summary(option)}" }
+
+pub fn step_title(step: Step, number: Int) -> Text {
+  names = step.frame.names
+  "Brace {number}: {names[step.start]} to {names[step.end]}, {summary(step.option)}"
 }
 
 fn triangle_text(triangle: Triangle) -> Text {
@@ -72,8 +80,8 @@ pub fn build_lines(frame: Frame, brace: Brace) -> List<Text> {
   lines
 }
 
-pub fn option_text(frame: Frame, option: Option, rank: Int, wanted: Slope) -> Text {
-  var text = "{title(option, rank)}\n"
+fn titled_text(frame: Frame, option: Option, heading: Str, wanted: Slope) -> Text {
+  var text = "{heading}\n"
   for paragraph in [facts(option, wanted), sketch(option.brace), build_lines(frame, option.brace)] {
     for line in paragraph { text.add("  {line}\n") }
     text.add("\n")
@@ -82,13 +90,37 @@ pub fn option_text(frame: Frame, option: Option, rank: Int, wanted: Slope) -> Te
   text
 }
 
-pub fn motion_text(frame: Frame, motions: Motions) -> Text {
+pub fn option_text(frame: Frame, option: Option, rank: Int, wanted: Slope) -> Text {
+  titled_text(frame, option, title(option, rank), wanted)
+}
+
+pub fn motion_text(names: [Text], motions: Motions) -> Text {
   if motions.is_stiff() { return "The frame is stiff.\n" }
 
   ways = motions.ways()
   var text = "The frame can move in {ways} {if ways == 1 { "way" } else { "ways" }}.\n"
   for at, group in motions.groups() {
-    text.add("  Group {at + 1}: {group.map(beam => frame.names[beam]).join(", ")}\n")
+    text.add("  Group {at + 1}: {group.map(beam => names[beam]).join(", ")}\n")
+  }
+
+  text
+}
+
+// What follows the report on the frame as it was.
+pub fn plan_text(frame: Frame, plan: Plan, wanted: Slope) -> Text {
+  var text = ""
+  if not plan.steps.is_empty() {
+    text.add("\n{legend}\n\n")
+    for at, step in plan.steps {
+      text.add(titled_text(step.frame, step.option, step_title(step, at + 1), wanted))
+    }
+
+    text.add("Parts in all: {describe(plan.whole.parts())}\n")
+    text.add(motion_text(names_with(frame, plan.whole), plan.motions))
+  }
+
+  if not plan.motions.is_stiff() {
+    text.add("No brace that would stiffen it fits with the parts that are left.\n")
   }
 
   text
