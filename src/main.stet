@@ -1,6 +1,6 @@
 // braces FRAME MEMBER MEMBER [--slope SLOPE] [--top N] [--straight] [--every-place] [--svg FILE]
 // braces FRAME --check
-// braces FRAME --stiffen [--slope SLOPE]
+// braces FRAME --stiffen [--slope SLOPE] [--svg FILE]
 
 import cli
 import io
@@ -12,7 +12,7 @@ import ./parts { describe }
 import ./plan { plan_braces }
 import ./report { motion_text, option_text, plan_text }
 import ./search { Option, Request, find_options }
-import ./sheet { sheet }
+import ./sheet { plan_sheet, sheet }
 import ./sketch { legend }
 import ./slope { Slope, parse_slope }
 
@@ -25,7 +25,7 @@ data Options {
   top: Top?,  // how many options to show (5 by default)
   straight: Bool,  // leave out elbows
   every_place: Bool,  // also show the same brace at other holes
-  svg: cli.File?,  // also draw the options to scale in this file
+  svg: cli.File?,  // also draw the braces to scale in this file
   check: Bool,  // name no beams, and say what can still move
   stiffen: Bool,  // name no beams, and plan braces for the whole frame
 }
@@ -125,11 +125,15 @@ fn holds_other_work(path: Path) -> Bool {
 
 // A frame that's piped in could have come from any file, so comparing names wouldn't protect it.
 fn save_sheet(out: cli.File, svg: Str) {
-  if holds_other_work(out.path()) {
-    fail Failure.bad_input("--svg won't replace {out.text()}, which isn't a drawing")
-  }
+  {
+    if holds_other_work(out.path()) {
+      fail Failure.bad_input("--svg won't replace {out.text()}, which isn't a drawing")
+    }
 
-  io.save_or_print(out.path(), add => add(svg))
+    io.save_or_print(out.path(), add => add(svg))
+  } catch io.Error(e) {
+    fail Failure.write_failed("{out.text()}: {e.reason}")
+  }
 }
 
 spec fn is_as_asked(option: Option, frame: Frame, first: Str, second: Str) -> Bool {
@@ -161,11 +165,7 @@ fn join(first: Str, second: Str, options: Options) -> u8 {
     return exit_nothing_fits
   }
 
-  if options.svg is some(out) {
-    save_sheet(out, sheet(frame, request, found)) catch io.Error(e) {
-      fail Failure.write_failed("{out.text()}: {e.reason}")
-    }
-  }
+  if options.svg is some(out) { save_sheet(out, sheet(frame, request, found)) }
 
   print("Braces from {first} to {second}, for a slope of {request.slope}\n{legend}\n\n")
   for at, option in found { print(option_text(frame, option, at + 1, request.slope)) }
@@ -193,6 +193,10 @@ fn stiffen(options: Options) -> u8 {
   motions = motions_of(frame, options.frame)
   slope = options.wanted_slope()
   plan = plan_braces(frame, motions, slope)
+  if options.svg is some(out) and not plan.steps.is_empty() {
+    save_sheet(out, plan_sheet(plan.steps, slope))
+  }
+
   print(motion_text(frame.names, motions) + plan_text(frame, plan, slope))
   if plan.motions.is_stiff() { 0 } else { exit_can_move }
 }

@@ -567,3 +567,25 @@ test "--stiffen refuses what's only for two members, and a frame with no beams" 
       == refusal("--slope has to be like 3/4, or an angle from 0deg to 90deg")
   })
 }
+
+test "--stiffen --svg draws the plan's braces, if there are any" with scenarios {
+  with_tool(() => {
+    expect run_command("- --stiffen --svg plan.svg", input: posts)
+      == CommandResult { stdout: posts_plan }
+    svg = read_file("plan.svg") else panic("it wasn't drawn")
+    (first, some(second)) = svg.cut_text(">Brace 2: base to right, one beam, 3 parts<")
+      else panic("the second brace has no title")
+    expect first.contains(">Brace 1: base to left, one beam, 3 parts<")
+    expect first.contains(">left, on layer 3<") and first.contains(">brace1, on layer 1<")
+    expect second.contains(">right, on layer 3<") and second.contains(">brace2, on layer 1<")
+
+    // The second picture has the first brace in it too, and each beam is two lines.
+    expect first.count("<line ") == 2 * 4 and second.count("<line ") == 2 * 5
+
+    expect run_command("bare --stiffen --svg plan.svg").exit_code == 1
+    expect read_file("plan.svg") == svg
+    expect run_command("corner --stiffen --svg corner")
+      == refusal("--svg won't replace corner, which isn't a drawing")
+    expect run_command("corner --stiffen --svg none/plan.svg").exit_code == 3
+  })
+}

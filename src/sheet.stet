@@ -1,11 +1,14 @@
-// Draws the options to scale on one SVG sheet, with the beams stacked in their real order.
+// Draws options, or a plan's braces, to scale on one SVG sheet, with the beams stacked in their
+// real order.
 
 import markup
 import ./beams { Beam }
 import ./brace { Brace, names_with }
 import ./frame { Frame }
-import ./report { build_lines, facts, title }
+import ./plan { Step }
+import ./report { build_lines, facts, step_title, title }
 import ./search { Option, Request }
+import ./slope { Slope }
 import ./view { Place, Window, ends_of, lettered_places, place_of, window_around }
 
 // These are in pixels.
@@ -149,8 +152,8 @@ fn Sheet.add(edit self, height: Int, item: Html) {
   @height += height
 }
 
-fn Sheet.add_option(edit self, frame: Frame, request: Request, option: Option, rank: Int) {
-  @add(28, "<text y='18' font-size='18' font-weight='bold'>{title(option, rank)}</text>")
+fn Sheet.add_option(edit self, frame: Frame, request: Request, option: Option, heading: Str) {
+  @add(28, "<text y='18' font-size='18' font-weight='bold'>{heading}</text>")
   for line in facts(option, request.slope) { @add(line_height, "<text y='14'>{line}</text>") }
 
   // The inner svg cuts off the parts of the frame that are outside the window.
@@ -177,17 +180,34 @@ fn Sheet.add_option(edit self, frame: Frame, request: Request, option: Option, r
   @height += 2 * padding
 }
 
-pub fn sheet(frame: Frame, request: Request, options: [Option]) -> Text {
-  var page = Sheet {}
-  for at, option in options { page.add_option(frame, request, option, at + 1) }
-
+fn Sheet.svg(self) -> Text {
   svg: Html = """
-    <svg xmlns='http://www.w3.org/2000/svg' width='{sheet_width}' height='{page.height}'
-      viewBox='0 0 {sheet_width} {page.height}' font-family='sans-serif' font-size='14' fill='#20262c'>
+    <svg xmlns='http://www.w3.org/2000/svg' width='{sheet_width}' height='{@height}'
+      viewBox='0 0 {sheet_width} {@height}' font-family='sans-serif' font-size='14' fill='#20262c'>
     <rect width='100%' height='100%' fill='white'/>
-    {page.items}</svg>
+    {@items}</svg>
 
     """
 
   svg.xml()
+}
+
+pub fn sheet(frame: Frame, request: Request, options: [Option]) -> Text {
+  var page = Sheet {}
+  for at, option in options {
+    page.add_option(frame, request, option, title(option, at + 1))
+  }
+
+  page.svg()
+}
+
+// Each brace is drawn as if it had been asked for, on the frame with the earlier ones.
+pub fn plan_sheet(steps: [Step], slope: Slope) -> Text {
+  var page = Sheet {}
+  for at, step in steps {
+    request = Request { start: step.start, end: step.end, slope, top: 1 }
+    page.add_option(step.frame, request, step.option, step_title(step, at + 1))
+  }
+
+  page.svg()
 }

@@ -1,7 +1,6 @@
 import ./frame { read_frame }
 import ./samples { Layout, Sample, crowded_samples }
 import ./search { find_options }
-import ./slope { Slope }
 
 // The base is above the mast, though it's listed first, and the brace goes under both.
 fn drawn() -> Text {
