@@ -24,12 +24,24 @@ const separators = ascii_set(" \t,:()")
 pub fn read_frame(text: Str) -> Frame {
   var frame = Frame { assembly: Assembly.new(), names: [], spares: Stock.new() }
   for index, line in text.trim_prefix("\u{feff}").lines() {
-    (content, _) = line.cut('#')
-    words = content.split_in(separators).filter(word => not word.is_empty())
-    frame.read_line(words) catch e { fail BadLine { number: index + 1, reason: e.reason } }
+    frame.read_line(words_of(line)) catch e { fail BadLine { number: index + 1, reason: e.reason } }
   }
 
   frame
+}
+
+fn words_of(line: Str) -> List<Str> {
+  (content, _) = line.cut('#')
+  content.split_in(separators).filter(word => not word.is_empty())
+}
+
+// The kind of part and the count, if it's a spare line. It's from a file that has been read, but
+// may still have the file's byte-order mark or its CR.
+pub fn spares_on(line: Str) -> (Part, Size)? {
+  plain = line.replace("\u{feff}", "")
+  words = words_of(plain.trim_end())
+  ["spare", ..] = words else return none
+  read_spares(words[1..]) catch e { panic("a line that was read is refused: {e.reason}") }
 }
 
 fn Frame.read_line(edit self, words: [Str]) {
@@ -76,7 +88,7 @@ fn Frame.read_pin(edit self, words: [Str]) {
   @assembly.add_pin(from, to) catch clash { fail mistake(@explain(clash)) }
 }
 
-fn Frame.read_spare(edit self, words: [Str]) {
+fn read_spares(words: [Str]) -> (Part, Size) {
   misworded = mistake("expected a line like {spare_samples}")
   part: Part = match words {
     [_, "beam" | "beams", "of", ..] => :beam(read_size(words[3..]) else fail misworded)
@@ -85,6 +97,11 @@ fn Frame.read_spare(edit self, words: [Str]) {
   }
 
   count = read_count(words[0]) else fail mistake("{words[0]} isn't a number of parts")
+  (part, count)
+}
+
+fn Frame.read_spare(edit self, words: [Str]) {
+  (part, count) = read_spares(words)
   total = Size.of(@spares.count(part) + count) else fail mistake("that's too many parts to count")
   @spares.set(part, total)
 }
