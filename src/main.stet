@@ -1,8 +1,10 @@
 // braces FRAME MEMBER MEMBER [--slope SLOPE] [--top N] [--straight] [--every-place] [--svg FILE]
 // braces FRAME --check
-// braces FRAME --stiffen [--slope SLOPE] [--svg FILE]
+// braces FRAME --stiffen [--slope SLOPE] [--svg FILE] [--save FILE]
 
 import cli
+import file_changes
+import file_details
 import io
 import system
 import ./advice { parts_to_get }
@@ -11,6 +13,7 @@ import ./motion { Motions }
 import ./parts { describe }
 import ./plan { plan_braces }
 import ./report { motion_text, option_text, plan_text }
+import ./rewrite { braced_text }
 import ./search { Option, Request, find_options }
 import ./sheet { plan_sheet, sheet }
 import ./sketch { legend }
@@ -28,6 +31,7 @@ data Options {
   svg: cli.File?,  // also draw the braces to scale in this file
   check: Bool,  // name no beams, and say what can still move
   stiffen: Bool,  // name no beams, and plan braces for the whole frame
+  save: cli.File?,  // with --stiffen, also write the braced frame to this new file
 }
 
 Options is cli.Cli {
@@ -36,7 +40,8 @@ Options is cli.Cli {
   second as "SECOND",
   slope as "-s --slope SLOPE",
   top as "-n --top N",
-  svg as "--svg FILE"
+  svg as "--svg FILE",
+  save as "--save FILE"
 }
 
 type Top = Int where it >= 1
@@ -57,6 +62,8 @@ fn Options.is_for_members(self) -> Bool {
 }
 
 fn Options.job(self) -> Job {
+  if @save is not none and not @stiffen { fail Failure.bad_input("--save needs --stiffen") }
+
   if @check {
     if @is_for_members() or @slope is not none or @svg is not none or @stiffen {
       fail Failure.bad_input("--check takes only a frame")
@@ -83,12 +90,15 @@ fn Options.wanted_slope(self) -> Slope {
     else fail Failure.bad_input("--slope has to be like 3/4, or an angle from 0deg to 90deg")
 }
 
-fn load_frame(file: cli.FileOrDash) -> Frame {
+fn load_text(file: cli.FileOrDash) -> Text {
   bytes = io.reader_or_stdin(file.path()).read_all() catch e {
     fail Failure.bad_input("{file.text()}: {e.reason}")
   }
 
-  text = bytes.utf8() else fail Failure.bad_input("{file.text()}: it isn't UTF-8 text")
+  bytes.into_text() else fail Failure.bad_input("{file.text()}: it isn't UTF-8 text")
+}
+
+fn load_frame(file: cli.FileOrDash, text: Str) -> Frame {
   read_frame(text) catch BadLine(line) {
     fail Failure.bad_input("{file.text()}: line {line.number}: {line.reason}")
   }
@@ -136,6 +146,46 @@ fn save_sheet(out: cli.File, svg: Str) {
   }
 }
 
+fn would_overwrite(out: cli.File) -> Failure {
+  :bad_input("--save won't replace {out.text()}, which isn't empty")
+}
+
+// Neither file has to exist yet, and either name may be a link to where the other will be.
+fn is_same_place(one: Path, other: Path) -> Bool {
+  (a, b) = (file_details.resolve_link(one), file_details.resolve_link(other))
+  io.is_same_file(a, b) or (io.is_within(a, b) and io.is_within(b, a))
+}
+
+// Refuses the file before anything is written.
+fn check_save(out: cli.File, svg: cli.File?) {
+  {
+    if io.stat(out.path()) is some(stat) and stat.kind is :file and stat.size > 0 {
+      fail would_overwrite(out)
+    }
+
+    if svg is some(drawing) and is_same_place(out.path(), drawing.path()) {
+      fail Failure.bad_input("--save and --svg can't both write {out.text()}")
+    }
+  } catch io.Error(e) {
+    fail Failure.write_failed("{e.unquoted()}")
+  }
+}
+
+// Something may have been put in the file while the plan was being made, so each way of writing a
+// file checks again.
+fn save_frame(out: cli.File, text: Str) {
+  {
+    match io.stat(out.path())?.kind {
+      none => io.save_new(file_details.resolve_link(out.path()), text)
+      some(:file) => file_changes.Snapshot { bytes: [] }.replace_if_unchanged(out.path(), text)
+      else => io.save_or_print(out.path(), add => add(text))
+    }
+  } catch io.Error(e) {
+    if e.reason is :exists | :changed { fail would_overwrite(out) }
+    fail Failure.write_failed("{out.text()}: {e.reason}")
+  }
+}
+
 spec fn is_as_asked(option: Option, frame: Frame, first: Str, second: Str) -> Bool {
   start = frame.names.find(first) else return false
   end = frame.names.find(second) else return false
@@ -153,7 +203,7 @@ fn join(first: Str, second: Str, options: Options) -> u8 {
       and every option in drawn { is_as_asked(option, frame, first, second) }
   }
 
-  frame = load_frame(options.frame)
+  frame = load_frame(options.frame, load_text(options.frame))
   request = request_for(frame, first, second, options)
   found = find_options(frame, request)
   if found.is_empty() {
@@ -182,20 +232,26 @@ fn motions_of(frame: Frame, file: cli.FileOrDash) -> Motions {
 }
 
 fn check(file: cli.FileOrDash) -> u8 {
-  frame = load_frame(file)
+  frame = load_frame(file, load_text(file))
   motions = motions_of(frame, file)
   print(motion_text(frame.names, motions))
   if motions.is_stiff() { 0 } else { exit_can_move }
 }
 
 fn stiffen(options: Options) -> u8 {
-  frame = load_frame(options.frame)
+  text = load_text(options.frame)
+  frame = load_frame(options.frame, text)
   motions = motions_of(frame, options.frame)
   slope = options.wanted_slope()
+  if options.save is some(out) { check_save(out, options.svg) }
+
   plan = plan_braces(frame, motions, slope)
   if options.svg is some(out) and not plan.steps.is_empty() {
     save_sheet(out, plan_sheet(plan.steps, slope))
   }
+
+  // This comes after the drawing, so that a run that fails can be repeated.
+  if options.save is some(out) { save_frame(out, braced_text(text, plan)) }
 
   print(motion_text(frame.names, motions) + plan_text(frame, plan, slope))
   if plan.motions.is_stiff() { 0 } else { exit_can_move }

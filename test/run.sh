@@ -34,3 +34,23 @@ code=0
 grep -v spare frame | "$PROGRAM" - base mast > third || code=$?
 [ "$code" = 1 ]
 grep -q 'One would fit if you also had' third
+
+# A plan is saved with its drawing, and what's saved is stiff.
+grep -v brace1 frame > swinging
+"$PROGRAM" swinging --stiffen --save braced --svg plan.svg > plan
+grep -q 'Brace 1: base to mast' plan.svg
+"$PROGRAM" braced --check > checked
+
+# --save replaces no work by way of a link, and shares no file with the drawing, even a new one.
+: > empty
+ln empty twin
+ln -s new ahead
+for files in 'link' 'empty --svg twin' 'ahead --svg new' 'new --svg ahead'; do
+  code=0
+  "$PROGRAM" swinging --stiffen --save $files > out 2> refused || code=$?
+  [ "$code" = 2 ]
+  [ ! -s out ]
+done
+cmp frame kept
+[ ! -s empty ]
+[ ! -e new ]
