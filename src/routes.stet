@@ -75,7 +75,11 @@ pub fn laps_along(length: Offset, spares: Stock) -> List<(Offset, Offset)> {
     for second in sizes {
       if not spares.covers([:beam(first), :beam(second)]) { continue }
 
-      holes = shared_holes(length, first, second)
+      holes = shared_holes(
+        length,
+        Arm { size: first, reach: first.span() },
+        Arm { size: second, reach: second.span() },
+      )
       for at, near in holes {
         for far in holes[at + 1..] { laps.add((near, far)) }
       }
@@ -85,11 +89,15 @@ pub fn laps_along(length: Offset, spares: Stock) -> List<(Offset, Offset)> {
   laps.keys().sorted_by(((near, far)) => near - far)
 }
 
-// Where both beams have a hole, if they reach as far as they can from opposite ends of the line.
-fn shared_holes(length: Offset, first: BeamSize, second: BeamSize) -> List<Offset> {
+// One beam of a splice, and how far it gets from its own end of the line.
+pub data Arm { size: BeamSize, reach: Int }
+
+// Where both beams have a hole, as distances from the first one's end.
+pub fn shared_holes(length: Offset, first: Arm, second: Arm) -> List<Offset> {
   var holes = List<Offset>()
-  for offset in max(1, length - second.span())..=min(length - 1, first.span()) {
-    if offset % first.spacing.halves == 0 and (length - offset) % second.spacing.halves == 0 {
+  for offset in max(1, length - second.reach)..=min(length - 1, first.reach) {
+    if offset % first.size.spacing.halves == 0
+        and (length - offset) % second.size.spacing.halves == 0 {
       holes.push(offset)
     }
   }
@@ -106,6 +114,9 @@ pub fn splice_route(ends: Ends, length: Offset, near: Offset, far: Offset) -> Ro
 }
 
 fn leg_toward(anchor: Anchor, other: Anchor, take joints: List<Offset>) -> Leg {
-  line = Line.through(anchor.point, other.point) else panic("a splice is along a whole triangle")
-  Leg { anchor, line, joints }
+  Leg { anchor, line: line_toward(anchor, other), joints }
+}
+
+pub fn line_toward(anchor: Anchor, other: Anchor) -> Line {
+  Line.through(anchor.point, other.point) else panic("a straight brace is along a whole triangle")
 }

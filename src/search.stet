@@ -8,6 +8,7 @@ import ./fitting { Anchor, Fit, best_fit, fit_one, has_room_for_pin }
 import ./frame { Frame }
 import ./grid { Offset, Shift, Side, Triangle, triangles_up_to }
 import ./layers { layers_for_one, layers_for_two, layers_reached_from }
+import ./room { has_room_for_single, widest_lap }
 import ./routes { Ends, bends_across, laps_along, leg_along, splice_route }
 import ./slope { Slope }
 
@@ -153,12 +154,13 @@ fn find_single(frame: Frame, span: Span) -> Fit? {
 }
 
 // What the search for two-beam braces works out just once. A kind that the spares can't make has no
-// layers, and isn't searched for.
+// layers, and isn't searched for. Nor is a lap that's wider than `max_lap`.
 data Reach {
   longest: Side,
   triangles: List<Triangle>,
   elbow_layers: List<(Layer, Layer)>,
   splice_layers: List<(Layer, Layer)>,
+  max_lap: Int = Int.max_value(),
 }
 
 fn reach_of(frame: Frame, request: Request) -> Reach {
@@ -199,6 +201,8 @@ fn find_splice(frame: Frame, span: Span, reach: Reach) -> Fit? {
   length = try Offset.of(try span.shift.triangle()?.length)
   laps = laps_along(length, frame.spares)
   for tied in laps.chunks_by(((near, far)) => far - near) {
+    if tied[0].1 - tied[0].0 > reach.max_lap { continue }
+
     routes =
       tied.flat_map(((near, far)) => span.places.map(ends => splice_route(ends, length, near, far)))
     if best_fit(frame, routes, reach.splice_layers) is some(fit) { return fit }
@@ -280,7 +284,13 @@ pub fn best_single(frame: Frame, request: Request) -> Brace? {
 pub fn straight_option(frame: Frame, kind: Kind, ends: Ends) -> Option? {
   require kind is not :elbow
 
-  splice_layers = layers_for_two(ends.start.layer, ends.end.layer, 2, frame.spares)
-  reach = Reach { longest: 0, triangles: [], elbow_layers: [], splice_layers }
+  var reach = Reach { longest: 0, triangles: [], elbow_layers: [], splice_layers: [] }
+  if kind is :splice {
+    lap = try widest_lap(frame, ends)
+    reach = Reach { ..reach, splice_layers: [lap.layers], max_lap: lap.width }
+  } else if not has_room_for_single(frame, ends) {
+    return none
+  }
+
   find_option(frame, kind, Span { shift: ends.shift(), places: [ends] }, reach)
 }

@@ -1,0 +1,155 @@
+// Measures the room for a straight brace between two holes. A plan may turn down many thousands of
+// places, and this is much quicker than sliding each spare beam along each of them.
+
+import ./assembly { Assembly }
+import ./beams { Layer, Shaft }
+import ./clearance { Segment, are_apart }
+import ./fitting { Anchor, has_room_for_pin }
+import ./frame { Frame }
+import ./grid { Line, Offset, halves_per_step }
+import ./layers { layers_for_one, layers_for_two, layers_reached_from }
+import ./parts { BeamSize }
+import ./routes { Arm, Ends, line_toward, shared_holes }
+
+// Shortens the stretch from the line's origin to `end`, until it's clear of the obstacle or has no
+// length.
+fn shorten(line: Line, end: Offset, obstacle: Segment) -> Offset {
+  if are_apart(obstacle, Segment { line, start: 0, end }, halves_per_step) { return end }
+
+  var clear: Offset = 0, blocked = end
+  while (blocked - clear).abs() > 1 {
+    middle = (clear + blocked) / 2
+    if are_apart(obstacle, Segment { line, start: 0, end: middle }, halves_per_step) {
+      clear = middle
+    } else {
+      blocked = middle
+    }
+  }
+
+  clear
+}
+
+// How far a beam on that layer could run from the line's origin, up to `limit`, which is negative
+// for the way back.
+fn clear_run(frame: Assembly, line: Line, layer: Layer, limit: Offset) -> Offset {
+  var end = limit
+  for beam in frame.beams {
+    if beam.layer == layer { end = shorten(line, end, beam.middle()) }
+  }
+
+  for pin in frame.pins {
+    if pin.shaft.low <= layer <= pin.shaft.high { end = shorten(line, end, pin.shaft.middle()) }
+  }
+
+  end
+}
+
+// The room for a beam that's pinned at an anchor, as distances along its line.
+data Berth { pin: Shaft, behind: Int, ahead: Int }
+
+// The line starts at the anchor, and `longest` is the span of the longest spare beam.
+fn berth_at(frame: Assembly, anchor: Anchor, line: Line, layer: Layer, longest: Offset) -> Berth? {
+  pin = Shaft.between(line, 0, anchor.layer, layer)
+  if not has_room_for_pin(frame, pin, anchor.hole.beam) { return none }
+
+  Berth {
+    pin,
+    behind: -clear_run(frame, line, layer, -longest),
+    ahead: clear_run(frame, line, layer, longest),
+  }
+}
+
+// How far ahead a beam of that size gets, if it's slid back no more than it has to be.
+fn Berth.reach(self, size: BeamSize) -> Int? {
+  reach = min(size.span(), @ahead - @ahead % size.spacing.halves)
+  if size.span() - reach <= @behind { reach } else { none }
+}
+
+pub fn has_room_for_single(frame: Frame, ends: Ends) -> Bool {
+  line = line_toward(ends.start, ends.end)
+  length = line.heading.length
+  sizes = frame.spares.beam_sizes()
+    .filter(size => size.span() >= length and length % size.spacing.halves == 0)
+  longest = sizes.last()?.span() else return false
+  for layer in layers_for_one(ends.start.layer, ends.end.layer, frame.spares) {
+    far_pin = Shaft.between(line, length, ends.end.layer, layer)
+    if not has_room_for_pin(frame.assembly, far_pin, ends.end.hole.beam) { continue }
+
+    berth = berth_at(frame.assembly, ends.start, line, layer, longest) else continue
+    if sizes.any(size => berth.reach(size) is some(reach) and reach >= length) { return true }
+  }
+
+  false
+}
+
+fn berths_by_layer(frame: Frame, anchor: Anchor, line: Line, longest: Offset) -> Map<Layer, Berth> {
+  var berths = Map<Layer, Berth>()
+  for layer in layers_reached_from(anchor.layer, frame.spares) {
+    berths[layer] = berth_at(frame.assembly, anchor, line, layer, longest) else continue
+  }
+
+  berths
+}
+
+// A splice's beam stops a step short of the pin at the far end, if that's in its layer.
+fn Berth.short_of(self, other: Berth, layer: Layer, length: Int) -> Berth {
+  if not other.pin.low <= layer <= other.pin.high { return self }
+  Berth { ..self, ahead: min(@ahead, length - halves_per_step) }
+}
+
+// The two sizes of each spacing that get the farthest. The second is for when the other leg needs
+// the first. `sizes` has the shortest first.
+fn Berth.longest_arms(self, sizes: [BeamSize]) -> List<Arm> {
+  var arms = List<Arm>()
+  for _, size in reverse sizes {
+    reach = @reach(size) else continue
+    if arms.count(arm => arm.size.spacing == size.spacing) < 2 { arms.push(Arm { size, reach }) }
+  }
+
+  arms
+}
+
+// The distance between the outermost holes that have room for a pin between those layers.
+fn lap_width(frame: Assembly, line: Line, holes: [Offset], one: Layer, other: Layer) -> Int {
+  joints = holes.map(offset => Shaft.between(line, offset, one, other))
+  near = joints.first_where(joint => has_room_for_pin(frame, joint, none)) else return 0
+  far = joints.last_where(joint => has_room_for_pin(frame, joint, none)) else return 0
+  far.offset - near.offset
+}
+
+// The layers of a splice's two beams, and the distance between its middle pins.
+pub data Lap { layers: (Layer, Layer), width: Int }
+
+// The widest lap that has room, on the best layers that allow it.
+pub fn widest_lap(frame: Frame, ends: Ends) -> Lap? {
+  line = line_toward(ends.start, ends.end)
+  length = try Offset.of(line.heading.length)
+  sizes = frame.spares.beam_sizes()
+  longest = try sizes.last()?.span()
+  at_start = berths_by_layer(frame, ends.start, line, longest)
+  at_end = berths_by_layer(frame, ends.end, line_toward(ends.end, ends.start), longest)
+
+  var best: Lap? = none
+  for (one, other) in layers_for_two(ends.start.layer, ends.end.layer, 2, frame.spares) {
+    (some(start), some(end)) = (at_start.get(one), at_end.get(other)) else continue
+    if start.ahead + end.ahead - length <= (best?.width else 0) { continue }
+
+    seconds = end.short_of(start, other, length).longest_arms(sizes)
+    for first in start.short_of(end, one, length).longest_arms(sizes) {
+      for second in seconds {
+        to_beat = best?.width else 0
+        holes = shared_holes(length, first, second)
+        [near, .., far] = holes else continue
+        if far - near <= to_beat
+            or not frame.spares.covers([:beam(first.size), :beam(second.size)]) {
+          continue
+        }
+
+        width = lap_width(frame.assembly, line, holes, one, other)
+        if width > to_beat { best = Lap { layers: (one, other), width } }
+      }
+    }
+  }
+
+  best
+}

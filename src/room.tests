@@ -1,0 +1,44 @@
+import ./frame { read_frame }
+import ./samples { Layout, Sample, linkage }
+import ./search { Option, Request, anchors_of, find_options, straight_option }
+
+// Compares each place with the listing, which doesn't measure the room first. Returns the listing.
+fn compare_places(sample: Sample) -> List<Option> {
+  frame = sample.frame
+  listed = find_options(frame, Request { ..sample.request(), every_place: true, straight: true })
+  for start in anchors_of(frame, sample.start) {
+    for end in anchors_of(frame, sample.end) {
+      ends = Ends { start, end }
+      if not ends.shift().is_slanted() or ends.shift().triangle() is none { continue }
+
+      here = listed.first_where(option => {
+        option.shift == ends.shift() and option.brace.pins()[0].from == start.hole
+      })
+
+      is_single = here?.kind is some(:single)
+      sample.check(has_room_for_single(frame, ends) == is_single, "room for one beam if it fits")
+      if not is_single {
+        sample.check((widest_lap(frame, ends) is none) == (here is none), "a lap if a splice fits")
+      }
+
+      found = straight_option(frame, if is_single { :single } else { :splice }, ends)
+      sample.check(found == here, "the form that's listed")
+    }
+  }
+
+  listed
+}
+
+test "there's room exactly where a brace is listed, and it comes out in the same form" {
+  set_time_limit(120s)
+  var options = List<Option>()
+  for seed in 0..1500 {
+    for layout in Layout.all { options.append(compare_places(Sample(layout, seed))) }
+
+    text = linkage(seed)
+    options.append(compare_places(Sample { text, frame: read_frame(text), start: 1, end: 0 }))
+  }
+
+  expect options.count(option => option.kind is :single) > 500
+  expect options.count(option => option.kind is :splice) > 500
+}
