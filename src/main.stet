@@ -9,7 +9,7 @@ import io
 import system
 import ./advice { parts_to_get }
 import ./frame { BadLine, Frame, read_frame }
-import ./motion { Motions }
+import ./motion { Motions, is_rigid }
 import ./parts { describe }
 import ./plan { plan_braces }
 import ./report { motion_text, option_text, plan_text }
@@ -232,6 +232,10 @@ fn motions_of(frame: Frame, file: cli.FileOrDash) -> Motions {
 }
 
 fn check(file: cli.FileOrDash) -> u8 {
+  claim if succeeds and result == 0 {
+    any load_frame(_, _) returned frame { is_rigid(frame.assembly) }
+  }
+
   frame = load_frame(file, load_text(file))
   motions = motions_of(frame, file)
   print(motion_text(frame.names, motions))
@@ -239,6 +243,10 @@ fn check(file: cli.FileOrDash) -> u8 {
 }
 
 fn stiffen(options: Options) -> u8 {
+  claim if succeeds and result == 0 {
+    any plan_braces(_, _, _) returned plan { is_rigid(plan.whole.assembly) }
+  }
+
   text = load_text(options.frame)
   frame = load_frame(options.frame, text)
   motions = motions_of(frame, options.frame)

@@ -71,6 +71,8 @@ fn choose_steps(frame: Frame, take motions: Motions, slope: Slope) -> List<Step>
 
 // `motions` are the frame's own.
 pub fn plan_braces(frame: Frame, motions: Motions, slope: Slope) -> Plan {
+  claim result.motions.cover(result.whole.assembly)
+
   steps = choose_steps(frame, motions, slope)
 
   // The steps are checked together, against the frame and the spares that the student began with.
