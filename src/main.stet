@@ -174,6 +174,21 @@ fn check_save(out: cli.File, svg: cli.File?) {
 // Something may have been put in the file while the plan was being made, so each way of writing a
 // file checks again.
 fn save_frame(out: cli.File, text: Str) {
+  // It makes a new file, replaces an empty one, or writes to something that isn't a file.
+  claim never uses files except [
+    files.read,
+    io.save_new,
+    file_changes.Snapshot.replace_if_unchanged,
+    io.save_or_print,
+  ]
+  claim before file_changes.Snapshot.replace_if_unchanged(seen, _, _, _) {
+    seen.bytes is some(bytes) and bytes.is_empty()
+  }
+
+  claim before io.save_or_print(path, _) {
+    any io.stat(asked) returned some(stat) { path == asked and stat.kind is not :file }
+  }
+
   {
     match io.stat(out.path())?.kind {
       none => io.save_new(file_details.resolve_link(out.path()), text)
@@ -243,6 +258,14 @@ fn check(file: cli.FileOrDash) -> u8 {
 }
 
 fn stiffen(options: Options) -> u8 {
+  claim never uses files except [files.read, save_sheet, save_frame]
+
+  // What's printed and saved is a plan for the frame that was read, with its own spares.
+  claim before plan_text(frame, plan, _) { load_frame returned frame and plan.whole.suits(frame) }
+  claim before braced_text(text, plan) {
+    any load_frame(_, source) returned frame { source == text and plan.whole.suits(frame) }
+  }
+
   claim if succeeds and result == 0 {
     any plan_braces(_, _, _) returned plan { is_rigid(plan.whole.assembly) }
   }

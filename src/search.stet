@@ -283,6 +283,7 @@ pub fn best_single(frame: Frame, request: Request) -> Brace? {
 // The one beam or the splice between two holes, in the form that --every-place shows.
 pub fn straight_option(frame: Frame, kind: Kind, ends: Ends) -> Option? {
   require kind is not :elbow
+  claim if result is some(option) { option.brace.suits(frame) }
 
   var reach = Reach { longest: 0, triangles: [], elbow_layers: [], splice_layers: [] }
   if kind is :splice {
