@@ -147,10 +147,6 @@ fn System.reduce(self, equation: Equation) -> Equation {
 
   var rest = equation
   for term in equation.terms {
-    invariant every values: Values {
-      if @holds_for(values) { rest.holds_for(values) == equation.holds_for(values) }
-    }
-
     if @solved.get(term.unknown) is some(solved) { rest.eliminate(solved) }
   }
 

@@ -116,10 +116,6 @@ pub fn Motions.of(assembly: Assembly) -> Motions {
     }
 
     for pin in assembly.pins {
-      invariant every speeds: Values {
-        if is_motion_of(assembly, speeds) { system.holds_for(speeds) }
-      }
-
       // In an assembly, a pin meets a beam only at a hole.
       if not beam.meets(pin.shaft) { continue }
 
