@@ -1,7 +1,8 @@
 # Diagonal Braces on a Pegboard
 
 Most diagonal braces almost fit, and strain the frame. This command finds the ones whose holes line
-up exactly, using only your spare parts. It picks their layers and draws them.
+up exactly, using only your spare parts. It picks their layers and draws them. It can also say what
+still moves in a frame, and plan the braces to stiffen all of it.
 
 Build it with `stet build`, which writes tmp/main. Describe what you've built, as examples/corner.txt
 does:
@@ -66,6 +67,43 @@ are half a step out, and drawings to scale:
 It exits with 1 if nothing fits, and says which parts would make a one-beam brace fit, if it finds some.
 It exits with 2 for bad input, and 3 if it can't write.
 
+## The whole frame
+`--check` says whether the frame is stiff, and takes no other option:
+
+    $ tmp/main examples/posts.txt --check
+    The frame can move in 2 ways.
+      Group 1: base
+      Group 2: left
+      Group 3: right
+
+It counts the independent ways in which the beams can start to move in the plane, other than all
+together. Beams don't bend, the board holds nothing, and a pin is a hinge for every beam whose hole it's
+in, even one that it passes through. So three hinges in a straight line give, and a loose beam adds three
+ways. Beams that can't start to move against each other form a group.
+
+`--stiffen` says the same, and then adds braces one at a time, until there's none that fits and helps:
+
+    $ tmp/main examples/posts.txt --stiffen --save tmp/braced.txt
+    …
+    Brace 1: base to left, one beam, 3 parts
+    …
+    Brace 2: base to right, one beam, 3 parts
+    …
+    Parts in all: 1 beam of 11 holes, 1 beam of 7 holes, 2 pins of 2 layers, 2 pins of 3 layers
+    The frame is stiff.
+
+Each brace is one beam or a splice between two beams of your file. It's the best that takes away a way to
+move, by fewest parts, then closest slope, then greatest length. **A choice is never undone,** so an early
+brace may take the room or the parts that a later one needed, and another plan might finish where this
+one can't. Another `--slope` gives another plan.
+
+`--svg` draws the plan's braces. `--save FILE` writes your frame's text with the braces added and the
+spares' counts lowered, finished or not. It refuses a file that has anything in it, and the drawing's file.
+
+Both exit with 0 if the frame ends up stiff, and with 1 if it doesn't. A plan for thirty beams of 35 holes
+takes from a moment to a few seconds. The time goes with the square of the number of holes, so a hundred
+beams of 1,000 holes take about 15 seconds.
+
 ## The frame's file
 - A step is the distance between a plain beam's holes. Positions are in whole or half steps, with y up.
 - A `beam` has one of its holes at a position, and its hole numbers go up `toward` another. It may be
@@ -100,8 +138,20 @@ These are proved of the search itself, with no check as it runs:
   longer ones, measured between their end pins. The angle of a miss is worked out in floats, and the
   proof takes it as given.
 
-The proofs start from the frame as it was read, and end where an option is handed over to be printed or
-drawn. They don't say that any option is found, or that one is slanted. So the rest is only tested:
+For the whole frame:
+- It's proved that when a frame is called stiff, no beam can start to move against another. The converse,
+  the number of ways and the groups are only tested. All of them are worked out exactly.
+- Each plan is checked as a whole, and it's proved that none can get past that check. Its braces all fit
+  at once by the four rules above, and together use no more parts than you have spare.
+- On every run, the braced frame's ways to move are counted afresh, and have to be fewer by one for each
+  brace.
+- It's proved that `--save` writes only by making a new file, by replacing one if it's still empty, or to
+  something that isn't a file, such as a pipe. If another program fills an existing empty file in the
+  instant that it's replaced, that can still be lost. A new file has no such gap.
+
+The proofs start from the frame as it was read, and end where an option or a plan is handed over to be
+printed, drawn or saved. They don't say that any option is found, that one is slanted, or which braces a
+plan chooses. So the rest is only tested:
 
 | What | How it's tested |
 |-|-|
@@ -111,6 +161,11 @@ drawn. They don't say that any option is found, or that one is slanted. So the r
 | Advice is given whenever more parts would allow a one-beam brace, and getting them makes it fit | Against trying everything, on those of 2,000 random frames where nothing fits, and at its limits. |
 | Every pin's letter can be read, in both drawings | On short laps in every direction, and drawings that beams of up to 1,000 holes shrink. |
 | `--svg` never replaces your frame | With the frame named or piped in, and with each run of its lines as the file to replace. |
+| The number of ways to move and the groups, and that a frame in which nothing moves is called stiff | Against a count by another method, on 1,000 random linkages, and on hinges that are in a line or nearly so. |
+| Each planned brace is the best that helps, takes away one way to move, and is in the form that `--every-place` shows, and a plan stops only when there's none | Against listing and building every option afresh for each brace, on 600 random linkages for three slopes. The forms are also compared on 4,500 frames. |
+| A saved frame is the braced one, with the right spares and its other lines as they were | By reading back 500 random ones, and on examples. |
+| `--save` refuses your work and the drawing's file | On examples, with links, with two runs at once, and with a file that appears at each point of a run. |
+| A plan's printout and drawing, and its speed | On examples, and on thirty rails that wall each other off. |
 | Reading beams and spares | On generated lines. |
 | The SVG's words and key | On random frames. |
 | Reading pins and slopes, refusals, and the rest of the drawings | On examples. |
