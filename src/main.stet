@@ -289,6 +289,11 @@ fn stiffen(options: Options) -> u8 {
 }
 
 fn run(options: Options) -> u8 {
+  // Options are listed only by `join`, and for the beams that the command line names.
+  claim before join(first, second, _) { options.first == first and options.second == second }
+  claim never uses option_text except [join]
+  claim never uses sheet except [join]
+
   match options.job() {
     :join(first, second) => join(first, second, options)
     :check => check(options.frame)
