@@ -1,7 +1,7 @@
 // Beams and pins that really fit together. The student's frame is one of these, and so is each
 // option.
 
-import ./beams { Beam, HoleNumber, Shaft }
+import ./beams { Beam, HoleNumber, PinLength, Shaft }
 import ./clearance
 import ./grid
 
@@ -29,7 +29,8 @@ pub type Assembly { pub readonly beams: List<Beam> = [], pub readonly pins: List
     every beam in @beams { not beam.blocks(pin.shaft) }
   }
 
-// Whether both of the pin's holes exist, are exactly where the pin is, and are at its two ends.
+// Whether both of the pin's holes exist, and are exactly where the pin is. It starts in the lower
+// one, and reaches the other.
 spec fn is_seated(pin: Pin, beams: [Beam]) -> Bool {
   first = beams.get(pin.from.beam) else return false
   second = beams.get(pin.to.beam) else return false
@@ -38,8 +39,8 @@ spec fn is_seated(pin: Pin, beams: [Beam]) -> Bool {
     and first.spot(pin.from.number) == pin.shaft.spot()
     and first.spot(pin.from.number).coincides(second.spot(pin.to.number))
     and pin.shaft.low == min(first.layer, second.layer)
-    and pin.shaft.high == max(first.layer, second.layer)
-    and pin.shaft.low < pin.shaft.high
+    and pin.shaft.high >= max(first.layer, second.layer)
+    and first.layer != second.layer
 }
 
 // Why a part can't be added. `beam` and `pin` are the positions of parts that are already there.
@@ -49,6 +50,7 @@ pub type Clash =
   | no_such_hole(Hole)
   | same_layer
   | misaligned
+  | too_short(needed: Int)
   | hits_pin(pin: Size)
   | blocked_by_beam(beam: Size)
 
@@ -74,11 +76,21 @@ pub fn Assembly.add_beam(edit self, beam: Beam) {
   @beams.push(beam)
 }
 
-pub fn Assembly.add_pin(edit self, from: Hole, to: Hole) {
+// How far one of its pins sticks out beyond the two layers that it joins.
+pub fn Assembly.extra_length(self, pin: Pin) -> Int {
+  pin.shaft.high - max(@beams[pin.from.beam].layer, @beams[pin.to.beam].layer)
+}
+
+// With no length, the pin is just long enough.
+pub fn Assembly.add_pin(edit self, from: Hole, to: Hole, length: PinLength? = none) {
   claim @beams == old @beams
   claim if fails { @pins == old @pins }
   claim if succeeds {
     @pins.last() is some(pin) and @pins == old @pins + [pin] and pin.from == from and pin.to == to
+  }
+
+  claim if succeeds and @pins.last() is some(pin) {
+    if length is some(layers) { pin.shaft.length() == layers } else { @extra_length(pin) == 0 }
   }
 
   if not @has(from) { fail Clash.no_such_hole(from) }
@@ -89,7 +101,10 @@ pub fn Assembly.add_pin(edit self, from: Hole, to: Hole) {
   if first.layer == second.layer { fail Clash.same_layer }
   if not first.spot(from.number).coincides(second.spot(to.number)) { fail Clash.misaligned }
 
-  shaft = Shaft.between(first.line, first.offset(from.number), first.layer, second.layer)
+  exact = Shaft.between(first.line, first.offset(from.number), first.layer, second.layer)
+  shaft = if length is some(layers) { exact.with_length(layers) } else { exact }
+  if shaft.high < exact.high { fail Clash.too_short(exact.length()) }
+
   prove is_seated(Pin { from, to, shaft }, @beams)
   if @shaft_clash(shaft) is some(clash) { fail clash }
   @pins.push(Pin { from, to, shaft })

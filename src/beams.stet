@@ -8,6 +8,10 @@ import ./parts { BeamSize, Part, max_holes }
 pub const max_layer = 1000
 pub type Layer = Int where 1 <= it <= max_layer
 
+// A pin's length is in layers. It starts on one of them, but may stick out above the last.
+pub type PinLength = Int where 2 <= it <= max_layer
+pub type Height = Int where 1 <= it < 2 * max_layer
+
 // A beam's holes are numbered from 1, in the direction of its line.
 pub type HoleNumber = Int where 1 <= it <= max_holes
 
@@ -59,11 +63,18 @@ pub fn Beam.overlaps(self, other: Beam) -> Bool {
 }
 
 // The room that a pin takes: one place on a line, through all the layers from low to high.
-pub data Shaft { line: Line, offset: Offset, low: Layer, high: Layer }
+pub data Shaft { line: Line, offset: Offset, low: Layer, high: Height }
 
 pub fn Shaft.between(line: Line, offset: Offset, one: Layer, other: Layer) -> Shaft {
   Shaft { line, offset, low: min(one, other), high: max(one, other) }
 }
+
+// The extra length of a longer pin points away from the board.
+pub fn Shaft.with_length(self, length: PinLength) -> Shaft {
+  Shaft { ..self, high: @low + length - 1 }
+}
+
+pub fn Shaft.length(self) -> Int { @high - @low + 1 }
 
 pub fn Shaft.spot(self) -> Spot { @line.spot(@offset) }
 
@@ -75,7 +86,7 @@ pub fn Shaft.part(self) -> Part {
     result is :pin(length) and length == range_list(@low, @high + 1).size
   }
 
-  :pin(@high - @low + 1)
+  :pin(@length())
 }
 
 // Two pins that share a layer have to be half a step apart, as the closest holes are.

@@ -1,7 +1,7 @@
 // Reads the file that describes what's built already, and which parts are left over.
 
 import ./assembly { Assembly, Clash, Hole }
-import ./beams { Beam, HoleNumber, Layer, max_layer }
+import ./beams { Beam, HoleNumber, Layer, PinLength, max_layer }
 import ./grid { Coordinate, Line, Point, halves_per_step, max_steps }
 import ./parts { BeamSize, HoleCount, Part, Stock, max_holes }
 
@@ -81,11 +81,17 @@ fn Frame.read_beam(edit self, words: [Str]) {
 }
 
 fn Frame.read_pin(edit self, words: [Str]) {
-  [from_name, from_number, "to", to_name, to_number] =
-    words else fail mistake("expected a line like \"{pin_sample}\"")
+  misworded = mistake("expected a line like \"{pin_sample}\"")
+  [from_name, from_number, "to", to_name, to_number, ..] = words else fail misworded
+  length: PinLength? = match words[5..] {
+    [] => none
+    [layers, "layers", "long"] => read_pin_length(layers)
+    else => fail misworded
+  }
+
   from = @read_hole(from_name, from_number)
   to = @read_hole(to_name, to_number)
-  @assembly.add_pin(from, to) catch clash { fail mistake(@explain(clash)) }
+  @assembly.add_pin(from, to, length) catch clash { fail mistake(@explain(clash)) }
 }
 
 fn read_spares(words: [Str]) -> (Part, Size) {
@@ -128,7 +134,7 @@ fn read_hole_count(word: Str) -> HoleCount {
   read_between(word, 2, max_holes, "the number of holes")
 }
 
-fn read_pin_length(word: Str) -> Int { read_between(word, 2, max_layer, "a pin's length") }
+fn read_pin_length(word: Str) -> PinLength { read_between(word, 2, max_layer, "a pin's length") }
 
 // Returns none if the words aren't in either form.
 fn read_size(words: [Str]) -> BeamSize? {
@@ -176,6 +182,7 @@ fn Frame.explain(self, clash: Clash) -> Text {
     :no_such_hole(hole) => "{@names[hole.beam]} has no hole {hole.number}"
     :same_layer => "a pin can't join beams that are on the same layer"
     :misaligned => "those two holes don't line up exactly"
+    :too_short(needed) => "this pin is too short, since those two holes need {needed} layers"
     :hits_pin(pin) => "this pin runs into {@pin_name(pin)}"
     :blocked_by_beam(beam) => "{@names[beam]} is in the way of this pin"
   }

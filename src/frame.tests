@@ -128,6 +128,54 @@ test "refuses a frame that can't be built" {
     == "6: this beam is in the way of the pin in hole 5 of base"
 }
 
+// A beam that starts over the base's hole 5.
+fn upright(name: Str, layer: Int) -> Text {
+  "beam {name} 3 holes hole 1 at 4 0 toward 4 1 layer {layer}"
+}
+
+test "a pin with a length starts at the lower of its layers, whichever hole is named first" {
+  (holes, length) = (each("base 5 to top 1", "top 1 to base 5"), each(3, 4, 1000))
+  beams = "{corner}\n{upright("top", 3)}"
+  pin = read_frame("{beams}\npin {holes}, {length} layers long").assembly.pins[1]
+  expect pin.shaft.low == 1 and pin.shaft.high == length
+  expect (pin == read_frame("{beams}\npin {holes}").assembly.pins[1]) == (length == 3)
+}
+
+test "a pin may stick out above the last layer" {
+  text = "{upright("a", 999)}\n{upright("b", 1000)}\npin a 1 to b 1, 1000 layers long"
+  expect read_frame(text).assembly.pins[0].shaft.high == 1998
+}
+
+test "says what's wrong with a pin's length" {
+  pin = "{upright("top", 3)}\npin base 5 to top 1"
+  expect complaint("{pin}, 2 layers long")
+    == "5: this pin is too short, since those two holes need 3 layers"
+  for length in ["1", "0", "-3", "3.5", "1001"] {
+    expect complaint("{pin}, {length} layers long")
+      == "5: a pin's length has to be from 2 to 1000, not {length}"
+  }
+
+  for ending in ["3", "3 layers", "layers long", "3 layers long too"] {
+    expect complaint("{pin}, {ending}") == "5: expected a line like \"{pin_sample}\""
+  }
+}
+
+test "a pin's extra length needs room, whichever part comes first" {
+  pin = "{upright("post", 2)}\npin base 5 to post 1, 3 layers long"
+  lid = "beam lid 3 holes hole 1 at 3.5 0 toward 4 0 layer 3"
+  expect complaint("{lid}\n{pin}") == "6: lid is in the way of this pin"
+  expect complaint("{pin}\n{lid}") == "6: this beam is in the way of the pin in hole 5 of base"
+  expect complaint("{pin}\n{lid.replace("layer 3", "layer 4")}") == "accepted"
+
+  // It may end in a third beam's hole, which then takes no other pin.
+  pair = "{upright("a", 3)}\n{upright("b", 4)}"
+  expect complaint("{pair}\n{pin}") == "accepted"
+  expect complaint("{pair}\n{pin}\npin a 1 to b 1")
+    == "8: this pin runs into the pin in hole 5 of base"
+  expect complaint("{pair}\npin a 1 to b 1\n{pin}")
+    == "8: this pin runs into the pin in hole 1 of a"
+}
+
 test "any word in any place is accepted or refused, without a crash" (
   word: Text,
   place: u8,
@@ -136,9 +184,10 @@ test "any word in any place is accepted or refused, without a crash" (
   samples = [
     beam_sample.replace("base", "boom"),
     "pin base 1 to mast 1",
+    "pin base 1 to mast 1, 3 layers long",
     "spare 2 beams of 7 holes",
   ]
-  var words = samples[sample % 3].words().map(each_word => "{each_word}")
+  var words = samples[sample % 4].words().map(each_word => "{each_word}")
   words[place % words.size] = word
   _ = complaint(words.join(" "))
 }

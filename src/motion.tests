@@ -34,6 +34,12 @@ test "a pin is a hinge for a beam that it only passes through" {
     == (4, [[0], [1, 2], [3]])
 }
 
+test "a pin is a hinge for a beam that its extra length ends in" {
+  frame = "beam flag: 3 holes, hole 1 at (0, 0), toward (3, 4), layer 3\n{corner}"
+  expect moves("{frame}, 2 layers long").0 == 4
+  expect moves("{frame}, 3 layers long").0 == 2
+}
+
 test "three hinges give if they're in a line, and not if they very nearly are" {
   expect moves("""
     beam base: 1000 holes, hole 1 at (9000, 9000), toward (9001, 9000), layer 1

@@ -5,7 +5,7 @@ import ./assembly { Assembly }
 import ./beams { Beam, HoleNumber }
 import ./frame { read_frame }
 import ./motion { Motions }
-import ./samples { linkage }
+import ./samples { linkage, with_longer_pins }
 
 const prime = 2_305_843_009_213_693_951
 
@@ -125,9 +125,10 @@ pub fn model_groups(assembly: Assembly) -> List<List<Size>> {
 
 test "the ways to move and the groups are the model's, on random linkages" {
   set_time_limit(120s)
+  has_longer_pins = each(false, true)
   var counts = Set<Int>(), threaded = 0, partly_stiff = 0
   for seed in 0..1000 {
-    text = linkage(seed)
+    text = if has_longer_pins { with_longer_pins(linkage(seed), seed) } else { linkage(seed) }
     assembly = read_frame(text).assembly
     motions = Motions.of(assembly)
     (ways, groups) = (motions.ways(), motions.groups())

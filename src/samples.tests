@@ -212,3 +212,16 @@ pub fn linkage(seed: Int) -> Text {
 
   text
 }
+
+// The same frame, with some of its pins made longer where there's room.
+pub fn with_longer_pins(text: Str, seed: Int) -> Text {
+  var rng = random.new(u64(seed)), lines = text.lines().map(line => "{line}\n")
+  for at, line in text.lines() {
+    if not line.starts_with("pin ") { continue }
+
+    lines[at] = "{line}, {2 + rng.below(4)} layers long\n"
+    if not can_read(lines.join("")) { lines[at] = "{line}\n" }
+  }
+
+  lines.join("")
+}
