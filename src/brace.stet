@@ -2,7 +2,7 @@
 // to fit, and has to be in stock.
 
 import ./assembly { Assembly, Hole, Pin }
-import ./beams { Beam }
+import ./beams { Beam, PinLength }
 import ./frame { Frame }
 import ./parts { Part }
 
@@ -23,7 +23,8 @@ pub fn Brace.parts(self) -> List<Part> {
   @beams().map(beam => Part.beam(beam.size)) + @pins().map(pin => pin.shaft.part())
 }
 
-// The frame is left as it was, and the student owns every beam and pin that's added to it.
+// The frame is left as it was, and the student owns every beam and pin that's added to it. A pin
+// has extra length only if that was asked for.
 pub spec fn Brace.suits(self, frame: Frame) -> Bool {
   @assembly.beams[..@frame_beams] == frame.assembly.beams
     and @assembly.pins[..@frame_pins] == frame.assembly.pins
@@ -34,6 +35,7 @@ pub spec fn Brace.suits(self, frame: Frame) -> Bool {
       @pins().count(other => other.shaft.part() == pin.shaft.part())
         <= frame.spares.count(pin.shaft.part())
     })
+    and (frame.spares.long_pins or every pin in @pins() { @assembly.extra_length(pin) == 0 })
 }
 
 // The new parts make a chain between those two beams of the frame. Either one beam is pinned to
@@ -57,21 +59,28 @@ spec fn connects(pin: Pin, from: Int, to: Int) -> Bool {
 
 pub type OutOfStock {}
 
-// A hole's `beam` counts the frame's beams first, and then the new ones.
-pub fn attach(frame: Frame, beams: [Beam], pins: [(Hole, Hole)]) -> Brace {
+// Two holes to pin, and the length of the pin to use. A hole's `beam` counts the frame's beams
+// first, and then the new ones.
+pub data Link { from: Hole, to: Hole, length: PinLength }
+
+pub fn link_of(pin: Pin) -> Link {
+  Link { from: pin.from, to: pin.to, length: pin.shaft.length() }
+}
+
+pub fn attach(frame: Frame, beams: [Beam], pins: [Link]) -> Brace {
   claim if succeeds { result.suits(frame) }
 
   // It adds just what it's given.
   claim if succeeds {
     result.beams() == beams
       and result.pins().size == pins.size
-      and every at, pin in result.pins() { (pin.from, pin.to) == pins[at] }
+      and every at, pin in result.pins() { link_of(pin) == pins[at] }
   }
 
   var assembly = frame.assembly
   for beam in beams { assembly.add_beam(beam) }
 
-  for (from, to) in pins { assembly.add_pin(from, to) }
+  for pin in pins { assembly.add_pin(pin.from, pin.to, pin.length) }
 
   brace = Brace {
     assembly,
@@ -80,6 +89,10 @@ pub fn attach(frame: Frame, beams: [Beam], pins: [(Hole, Hole)]) -> Brace {
   }
 
   if not frame.spares.covers(brace.parts()) { fail OutOfStock {} }
+  if not frame.spares.long_pins and brace.pins().any(pin => brace.assembly.extra_length(pin) != 0) {
+    fail OutOfStock {}
+  }
+
   brace
 }
 

@@ -1,8 +1,8 @@
 // Picks spare beams for a brace, and slides them until they're clear of everything else.
 
 import ./assembly { Assembly, Hole }
-import ./beams { Beam, HoleNumber, Layer, Shaft }
-import ./brace { Brace, attach }
+import ./beams { Beam, HoleNumber, Layer, PinLength, Shaft }
+import ./brace { Brace, Link, attach }
 import ./clearance { Segment, are_apart }
 import ./frame { Frame }
 import ./grid { Line, Offset, Point, Shift, halves_per_step }
@@ -78,7 +78,7 @@ fn hole_of(beam: Beam, position: Size, offset: Offset) -> Hole {
 }
 
 // Beams that are clear of the frame, and the holes to pin, from one member to the other.
-pub data Fit { beams: List<Beam>, pins: List<(Hole, Hole)> }
+pub data Fit { beams: List<Beam>, pins: List<Link> }
 
 fn Fit.beam_length(self) -> Int { @beams.sum(beam => beam.size.span()) }
 
@@ -88,11 +88,11 @@ pub spec fn Fit.links(self, frame: Frame, start: Hole, end: Hole) -> Bool {
   last = if @pins.size == 2 { first } else { first + 1 }
   @pins.size >= 2
     and first + @beams.size == last + 1
-    and @pins[0].0 == start
-    and @pins[0].1.beam == first
-    and @pins[@pins.size - 1].0 == end
-    and @pins[@pins.size - 1].1.beam == last
-    and every at in 1..@pins.size - 1 { @pins[at].0.beam == first and @pins[at].1.beam == last }
+    and @pins[0].from == start
+    and @pins[0].to.beam == first
+    and @pins[@pins.size - 1].from == end
+    and @pins[@pins.size - 1].to.beam == last
+    and every at in 1..@pins.size - 1 { @pins[at].from.beam == first and @pins[at].to.beam == last }
 }
 
 pub fn Fit.attach_to(self, frame: Frame) -> Brace {
@@ -119,8 +119,9 @@ pub fn Fit.attach_to(self, frame: Frame) -> Brace {
 pub fn fit_one(frame: Frame, leg: Leg, end: Anchor, layer: Layer) -> Fit? {
   claim if result is some(fit) { fit.links(frame, leg.anchor.hole, end.hole) }
 
+  start_shaft = leg.anchor_shaft(layer)
   end_shaft = Shaft.between(leg.line, leg.reach(), end.layer, layer)
-  if not has_room_for_pin(frame.assembly, leg.anchor_shaft(layer), leg.anchor.hole.beam)
+  if not has_room_for_pin(frame.assembly, start_shaft, leg.anchor.hole.beam)
       or not has_room_for_pin(frame.assembly, end_shaft, end.hole.beam) {
     return none
   }
@@ -130,8 +131,8 @@ pub fn fit_one(frame: Frame, leg: Leg, end: Anchor, layer: Layer) -> Fit? {
   Fit {
     beams: [beam],
     pins: [
-      (leg.anchor.hole, hole_of(beam, position, 0)),
-      (end.hole, hole_of(beam, position, leg.reach())),
+      Link { from: leg.anchor.hole, to: hole_of(beam, position, 0), length: start_shaft.length() },
+      Link { from: end.hole, to: hole_of(beam, position, leg.reach()), length: end_shaft.length() },
     ],
   }
 }
@@ -172,7 +173,9 @@ fn fit_two(frame: Frame, route: Route, first_layer: Layer, second_layer: Layer) 
   for first in shortest_beams(frame, route.first, first_layer, second_shaft) {
     for second in shortest_beams(frame, route.second, second_layer, first_shaft) {
       if frame.spares.covers([:beam(first.size), :beam(second.size)]) {
-        pins = route.pins(first, second, frame.assembly.beams.size)
+        lengths: List<PinLength> =
+          (shafts[..1] + shafts[2..] + [second_shaft]).map(shaft => shaft.length())
+        pins = route.pins(first, second, frame.assembly.beams.size, lengths)
         fits.push(Fit { beams: [first, second], pins })
       }
     }
@@ -210,22 +213,25 @@ fn Leg.least_span(self, sizes: [BeamSize]) -> Int {
 }
 
 // Lists the pins from one member to the other. `position` is where the first beam will be.
-fn Route.pins(self, first: Beam, second: Beam, position: Size) -> List<(Hole, Hole)> {
+fn Route.pins(self, first: Beam, second: Beam, position: Size, lengths: [PinLength]) -> List<Link> {
   claim result.size == @first.joints.size + 2
-  claim result[0].0 == @first.anchor.hole and result[0].1.beam == position
+  claim result[0].from == @first.anchor.hole and result[0].to.beam == position
   claim result.last() is some(last)
-    and last.0 == @second.anchor.hole
-    and last.1.beam == position + 1
+    and last.from == @second.anchor.hole
+    and last.to.beam == position + 1
   claim every at in 1..result.size - 1 {
-    result[at].0.beam == position and result[at].1.beam == position + 1
+    result[at].from.beam == position and result[at].to.beam == position + 1
   }
 
-  var pins: List<(Hole, Hole)> = [(@first.anchor.hole, hole_of(first, position, 0))]
+  var pins = List<Link>()
+  pins.push(Link { from: @first.anchor.hole, to: hole_of(first, position, 0), length: lengths[0] })
   far_joints = @second.joints.reversed()
   for at, joint in @first.joints {
-    pins.push((hole_of(first, position, joint), hole_of(second, position + 1, far_joints[at])))
+    to = hole_of(second, position + 1, far_joints[at])
+    pins.push(Link { from: hole_of(first, position, joint), to, length: lengths[at + 1] })
   }
 
-  pins.push((@second.anchor.hole, hole_of(second, position + 1, 0)))
+  to = hole_of(second, position + 1, 0)
+  pins.push(Link { from: @second.anchor.hole, to, length: lengths[pins.size] })
   pins
 }

@@ -20,7 +20,8 @@ pub fn BeamSize.span(self) -> Int { (@holes - 1) * @spacing.halves }
 // A pin's length is the number of layers that it goes through.
 pub type Part = beam(BeamSize) | pin(layers: Int)
 
-pub type Stock { counts: Map<Part, Size> = Map() }
+// `long_pins` is whether a longer pin may stand in for a shorter one.
+pub type Stock { counts: Map<Part, Size> = Map(), pub long_pins: Bool = false }
 
 pub fn Stock.new() -> Stock { Stock {} }
 

@@ -1,7 +1,7 @@
 // Stiffens a whole frame, by adding the best brace that helps, until there's none.
 
 import ./assembly { Assembly }
-import ./brace { Brace, attach, braced }
+import ./brace { Brace, attach, braced, link_of }
 import ./frame { Frame }
 import ./motion { Motions, Strut }
 import ./routes { Ends }
@@ -100,7 +100,7 @@ pub fn plan_braces(frame: Frame, motions: Motions, slope: Slope) -> Plan {
   // The steps are checked together, against the frame and the spares that the student began with.
   built = steps.last()?.option.brace.assembly else frame.assembly
   beams = built.beams[frame.assembly.beams.size..]
-  pins = built.pins[frame.assembly.pins.size..].map(pin => (pin.from, pin.to))
+  pins = built.pins[frame.assembly.pins.size..].map(pin => link_of(pin))
   whole = attach(frame, beams, pins) catch e { panic("a plan was refused: {e}") }
   if whole.assembly != built { panic("a plan isn't what its steps built") }
 

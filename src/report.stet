@@ -73,7 +73,8 @@ pub fn build_lines(frame: Frame, brace: Brace) -> List<Text> {
   var lines = List<Text>()
   for at, beam in brace.beams() { lines.push(beam_line(names[brace.frame_beams + at], beam)) }
   for at, pin in brace.pins() {
-    line = "pin {hole_text(names, pin.from)} to {hole_text(names, pin.to)}"
+    var line = "pin {hole_text(names, pin.from)} to {hole_text(names, pin.to)}"
+    if brace.assembly.extra_length(pin) > 0 { line.add(", {pin.shaft.length()} layers long") }
     lines.push("{line.pad_end(26)}  # {pin_note(pin, at)}")
   }
 

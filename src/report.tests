@@ -1,5 +1,6 @@
+import ./brace { Link, attach }
 import ./frame { read_frame }
-import ./helpers { corner }
+import ./helpers { beam, corner }
 import ./search { Request, find_options }
 
 const wanted = Slope { steepness: 45.0, lean: :either }
@@ -51,4 +52,25 @@ test "the lines are right at the top layer and the edge of the board" {
     "pin base 5 to brace1 1      # A at (-9996, -9999.5), layers 1 to 1000",
     "pin mast 4 to brace1 6      # B at (-10000, -9996.5), layers 999 to 1000",
   ]
+}
+
+test "only a stand-in's line gives its length, and it reads back as the same pin" {
+  text = "{corner}\nspare 1 beam of 6 holes\nspare 2 pins of 3 layers"
+  var frame = read_frame(text)
+  frame.spares.long_pins = true
+  brace = attach(
+    frame,
+    [beam(6, (8, 0), (0, 6), 3)],
+    [
+      Link { from: Hole { beam: 0, number: 5 }, to: Hole { beam: 2, number: 1 }, length: 3 },
+      Link { from: Hole { beam: 1, number: 4 }, to: Hole { beam: 2, number: 6 }, length: 3 },
+    ],
+  )
+
+  lines = build_lines(frame, brace)
+  expect lines[1..] == [
+    "pin base 5 to brace1 1      # A at (4, 0), layers 1 to 3",
+    "pin mast 4 to brace1 6, 3 layers long  # B at (0, 3), layers 2 to 4",
+  ]
+  expect read_frame("{text}\n{lines.join("\n")}").assembly == brace.assembly
 }

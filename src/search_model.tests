@@ -2,8 +2,8 @@
 // size, position and layer, and leaves it to `attach` to refuse those that can't be built.
 
 import ./assembly { Hole, Pin }
-import ./beams { Beam }
-import ./brace { Brace, attach }
+import ./beams { Beam, PinLength }
+import ./brace { Brace, Link, attach }
 import ./frame { Frame }
 import ./grid { Line, Point, Shift, Spot }
 import ./samples { Layout, Sample }
@@ -31,7 +31,14 @@ fn hole_at(beam: Beam, position: Size, point: Point) -> Hole? {
 
 // Beyond the assembly's rules, no pin may pass through a hole between a new part and an old one.
 fn build(frame: Frame, beams: [Beam], pins: [(Hole, Hole)]) -> Brace? {
-  brace = attach(frame, beams, pins) catch _ { return none }
+  layers = (frame.assembly.beams + beams).map(beam => beam.layer)
+  var links = List<Link>()
+  for (from, to) in pins {
+    length = try PinLength.of((layers[from.beam] - layers[to.beam]).abs() + 1)
+    links.push(Link { from, to, length })
+  }
+
+  brace = attach(frame, beams, links) catch _ { return none }
   for pin in brace.pins() {
     if brace.assembly.beams.count(beam => beam.meets(pin.shaft)) > 2 { return none }
   }
