@@ -6,6 +6,7 @@ import ./brace { Brace, Link, attach }
 import ./clearance { Segment, are_apart }
 import ./frame { Frame }
 import ./grid { Line, Offset, Point, Shift, halves_per_step }
+import ./layers { Layering }
 import ./parts { BeamSize }
 
 // A member's hole that's on the grid, where a brace could be pinned. `along` is the member's
@@ -18,7 +19,9 @@ pub data Leg { anchor: Anchor, line: Line, joints: List<Offset> } where joints.s
 
 fn Leg.reach(self) -> Offset { @joints[@joints.size - 1] }
 
-fn Leg.anchor_shaft(self, layer: Layer) -> Shaft { Shaft.between(@line, 0, @anchor.layer, layer) }
+fn Leg.anchor_shaft(self, layer: Layer, length: PinLength) -> Shaft {
+  Shaft.between(@line, 0, @anchor.layer, layer).with_length(length)
+}
 
 // A new pin touches none of the frame's beams but its own member. It doesn't even pass through a
 // hole, since that would fasten a beam that the student didn't name.
@@ -116,11 +119,12 @@ pub fn Fit.attach_to(self, frame: Frame) -> Brace {
 }
 
 // Fits the shortest beam that will do, from the leg's anchor to `end`, which is at its one joint.
-pub fn fit_one(frame: Frame, leg: Leg, end: Anchor, layer: Layer) -> Fit? {
+// `lengths` are those of the pins, from A on.
+pub fn fit_one(frame: Frame, leg: Leg, end: Anchor, layer: Layer, lengths: [PinLength]) -> Fit? {
   claim if result is some(fit) { fit.links(frame, leg.anchor.hole, end.hole) }
 
-  start_shaft = leg.anchor_shaft(layer)
-  end_shaft = Shaft.between(leg.line, leg.reach(), end.layer, layer)
+  start_shaft = leg.anchor_shaft(layer, lengths[0])
+  end_shaft = Shaft.between(leg.line, leg.reach(), end.layer, layer).with_length(lengths[1])
   if not has_room_for_pin(frame.assembly, start_shaft, leg.anchor.hole.beam)
       or not has_room_for_pin(frame.assembly, end_shaft, end.hole.beam) {
     return none
@@ -131,8 +135,8 @@ pub fn fit_one(frame: Frame, leg: Leg, end: Anchor, layer: Layer) -> Fit? {
   Fit {
     beams: [beam],
     pins: [
-      Link { from: leg.anchor.hole, to: hole_of(beam, position, 0), length: start_shaft.length() },
-      Link { from: end.hole, to: hole_of(beam, position, leg.reach()), length: end_shaft.length() },
+      Link { from: leg.anchor.hole, to: hole_of(beam, position, 0), length: lengths[0] },
+      Link { from: end.hole, to: hole_of(beam, position, leg.reach()), length: lengths[1] },
     ],
   }
 }
@@ -147,11 +151,11 @@ pub spec fn Fit.follows(self, frame: Frame, route: Route) -> Bool {
 }
 
 // Fits the pair of beams that's the shortest in all.
-fn fit_two(frame: Frame, route: Route, first_layer: Layer, second_layer: Layer) -> Fit? {
+fn fit_two(frame: Frame, route: Route, plan: Layering, lengths: [PinLength]) -> Fit? {
   claim if result is some(fit) { fit.follows(frame, route) }
 
-  first_shaft = route.first.anchor_shaft(first_layer)
-  second_shaft = route.second.anchor_shaft(second_layer)
+  first_shaft = route.first.anchor_shaft(plan.first, lengths[0])
+  second_shaft = route.second.anchor_shaft(plan.second, lengths[lengths.size - 1])
   if not has_room_for_pin(frame.assembly, first_shaft, route.first.anchor.hole.beam)
       or not has_room_for_pin(frame.assembly, second_shaft, route.second.anchor.hole.beam) {
     return none
@@ -160,8 +164,9 @@ fn fit_two(frame: Frame, route: Route, first_layer: Layer, second_layer: Layer) 
   if first_shaft.hits(second_shaft) { return none }
 
   var shafts: List<Shaft> = [first_shaft, second_shaft]
-  for joint in route.first.joints {
-    shaft = Shaft.between(route.first.line, joint, first_layer, second_layer)
+  for at, joint in route.first.joints {
+    shaft =
+      Shaft.between(route.first.line, joint, plan.first, plan.second).with_length(lengths[at + 1])
     if shafts.any(other => other.hits(shaft)) or not has_room_for_pin(frame.assembly, shaft, none) {
       return none
     }
@@ -170,11 +175,9 @@ fn fit_two(frame: Frame, route: Route, first_layer: Layer, second_layer: Layer) 
   }
 
   var fits = List<Fit>()
-  for first in shortest_beams(frame, route.first, first_layer, second_shaft) {
-    for second in shortest_beams(frame, route.second, second_layer, first_shaft) {
+  for first in shortest_beams(frame, route.first, plan.first, second_shaft) {
+    for second in shortest_beams(frame, route.second, plan.second, first_shaft) {
       if frame.spares.covers([:beam(first.size), :beam(second.size)]) {
-        lengths: List<PinLength> =
-          (shafts[..1] + shafts[2..] + [second_shaft]).map(shaft => shaft.length())
         pins = route.pins(first, second, frame.assembly.beams.size, lengths)
         fits.push(Fit { beams: [first, second], pins })
       }
@@ -184,24 +187,27 @@ fn fit_two(frame: Frame, route: Route, first_layer: Layer, second_layer: Layer) 
   fits.min_by(fit => fit.beam_length())
 }
 
-// Chooses among routes whose shapes are equally good: by their layers first, and then their beams.
-pub fn best_fit(frame: Frame, routes: [Route], plans: [(Layer, Layer)]) -> Fit? {
-  claim if result is some(fit) {
+// Chooses among routes whose shapes are equally good: by their layers first, then their beams, and
+// then the order of their pins. It returns the pins' extra length too.
+pub fn best_fit(frame: Frame, routes: [Route], plans: [Layering]) -> (Fit, Int)? {
+  claim if result is some((fit, _)) {
     any route in routes { fit.follows(frame, route) }
   }
 
   sizes = frame.spares.beam_sizes()
-  for (first, second) in plans {
+  for plan in plans {
     var best: Fit? = none
-    for route in routes {
-      to_beat = best?.beam_length() else Int.max_value()
-      if route.first.least_span(sizes) + route.second.least_span(sizes) >= to_beat { continue }
+    for lengths in plan.pins.orders() {
+      for route in routes {
+        to_beat = best?.beam_length() else Int.max_value()
+        if route.first.least_span(sizes) + route.second.least_span(sizes) >= to_beat { continue }
 
-      fit = fit_two(frame, route, first, second) else continue
-      if fit.beam_length() < to_beat { best = fit }
+        fit = fit_two(frame, route, plan, lengths) else continue
+        if fit.beam_length() < to_beat { best = fit }
+      }
     }
 
-    if best is not none { return best }
+    if best is some(fit) { return (fit, plan.pins.extra) }
   }
 
   none

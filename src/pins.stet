@@ -33,6 +33,8 @@ pub fn Tray.pins_for(self, needed: [Int]) -> Pins? {
   Pins { needed, taken, extra: taken.sum(length => Int(length)) - needed.sum() }
 }
 
+pub fn Pins.length(self) -> Int { @taken.sum(length => Int(length)) }
+
 // Lists the ways to hand the pins out, as their lengths from A on. Those that give A the shortest
 // are first, and so on for B and the rest.
 pub fn Pins.orders(self) -> List<List<PinLength>> {

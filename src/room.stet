@@ -7,7 +7,7 @@ import ./clearance { Segment, are_apart }
 import ./fitting { Anchor, has_room_for_pin }
 import ./frame { Frame }
 import ./grid { Line, Offset, halves_per_step }
-import ./layers { layers_for_one, layers_for_two, layers_reached_from }
+import ./layers { Layering, layers_for_one, layers_for_two, layers_reached_from }
 import ./parts { BeamSize }
 import ./routes { Arm, Ends, line_toward, shared_holes }
 
@@ -71,7 +71,7 @@ pub fn has_room_for_single(frame: Frame, ends: Ends) -> Bool {
   sizes = frame.spares.beam_sizes()
     .filter(size => size.span() >= length and length % size.spacing.halves == 0)
   longest = sizes.last()?.span() else return false
-  for layer in layers_for_one(ends.start.layer, ends.end.layer, frame.spares) {
+  for (layer, _) in layers_for_one(ends.start.layer, ends.end.layer, frame.spares) {
     far_pin = Shaft.between(line, length, ends.end.layer, layer)
     if not has_room_for_pin(frame.assembly, far_pin, ends.end.hole.beam) { continue }
 
@@ -84,7 +84,7 @@ pub fn has_room_for_single(frame: Frame, ends: Ends) -> Bool {
 
 fn berths_by_layer(frame: Frame, anchor: Anchor, line: Line, longest: Offset) -> Map<Layer, Berth> {
   var berths = Map<Layer, Berth>()
-  for layer in layers_reached_from(anchor.layer, frame.spares) {
+  for (layer, _) in layers_reached_from(anchor.layer, frame.spares) {
     berths[layer] = berth_at(frame.assembly, anchor, line, layer, longest) else continue
   }
 
@@ -118,7 +118,7 @@ fn lap_width(frame: Assembly, line: Line, holes: [Offset], one: Layer, other: La
 }
 
 // The layers of a splice's two beams, and the distance between its middle pins.
-pub data Lap { layers: (Layer, Layer), width: Int }
+pub data Lap { layers: Layering, width: Int }
 
 // The widest lap that has room, on the best layers that allow it.
 pub fn widest_lap(frame: Frame, ends: Ends) -> Lap? {
@@ -130,7 +130,8 @@ pub fn widest_lap(frame: Frame, ends: Ends) -> Lap? {
   at_end = berths_by_layer(frame, ends.end, line_toward(ends.end, ends.start), longest)
 
   var best: Lap? = none
-  for (one, other) in layers_for_two(ends.start.layer, ends.end.layer, 2, frame.spares) {
+  for plan in layers_for_two(ends.start.layer, ends.end.layer, 2, frame.spares) {
+    (one, other) = (plan.first, plan.second)
     (some(start), some(end)) = (at_start.get(one), at_end.get(other)) else continue
     if start.ahead + end.ahead - length <= (best?.width else 0) { continue }
 
@@ -146,7 +147,7 @@ pub fn widest_lap(frame: Frame, ends: Ends) -> Lap? {
         }
 
         width = lap_width(frame.assembly, line, holes, one, other)
-        if width > to_beat { best = Lap { layers: (one, other), width } }
+        if width > to_beat { best = Lap { layers: plan, width } }
       }
     }
   }

@@ -225,3 +225,53 @@ pub fn with_longer_pins(text: Str, seed: Int) -> Text {
 
   lines.join("")
 }
+
+// Reads a frame in which a longer spare pin may stand in for a shorter one.
+pub fn with_stand_ins(text: Str) -> Frame {
+  var frame = read_frame(text)
+  frame.spares.long_pins = true
+  frame
+}
+
+// Replaces the spare pins with about that many, of mixed lengths.
+pub fn with_few_pins(text: Str, seed: Int, count: Int) -> Text {
+  var rng = random.new(u64(seed) + 1)
+  var lines = text.lines().filter(line => not line.contains(" pins of ")).map(line => "{line}\n")
+  for _ in 0..count + rng.below(2) {
+    length = rng.choice([2, 2, 3, 3, 3, 4]) else panic("there are some")
+    lines.push("spare 1 pins of {length} layers\n")
+  }
+
+  lines.join("")
+}
+
+// Two short rails that the spare beams can just span, with few pins, which may stand in. Two more
+// beams are often where a pin's extra length would be.
+pub fn short_of_pins(seed: Int) -> Sample {
+  var rng = random.new(u64(seed))
+  (run, rise, holes, spacing) = rng.choice([
+    (3, 4, 4, "half-step holes"),
+    (4, 3, 5, "half-step holes"),
+    (6, 8, 4, "holes"),
+    (8, 6, 4, "holes"),
+    (6, 8, 5, "holes"),
+  ]) else panic("there are some")
+
+  var text = ""
+  while text.is_empty() or not can_read(text) {
+    text = level_beam("low", 2 + rng.below(2), 0, 0, 1 + rng.below(3))
+      + level_beam("high", 2 + rng.below(2), run, rise, 1 + rng.below(3))
+    for name in ["block1", "block2"] {
+      share = rng.below(3)
+      (x, y) = (share * run / 2 + rng.below(7) - 3, share * rise / 2 + rng.below(3) - 1)
+      text.add(level_beam(name, 2, x, y, 2 + rng.below(4)))
+    }
+  }
+
+  for _ in 0..2 + rng.below(2) {
+    text.add("spare 1 beam of {holes + rng.below(3)} {spacing}\n")
+  }
+
+  text = with_few_pins(text, seed, 4)
+  Sample { text, frame: with_stand_ins(text), start: 0, end: 1 }
+}

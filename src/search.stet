@@ -2,12 +2,12 @@
 // shift between its ends, so they're tried in order of rank, until there are enough.
 
 import ./assembly { Hole }
-import ./beams { Layer, Shaft }
+import ./beams { Shaft }
 import ./brace { Brace }
 import ./fitting { Anchor, Fit, best_fit, fit_one, has_room_for_pin }
 import ./frame { Frame }
 import ./grid { Offset, Shift, Side, Triangle, triangles_up_to }
-import ./layers { layers_for_one, layers_for_two, layers_reached_from }
+import ./layers { Layering, layers_for_one, layers_for_two, layers_reached_from, with_less_extra }
 import ./room { has_room_for_single, widest_lap }
 import ./routes { Ends, bends_across, laps_along, leg_along, splice_route }
 import ./slope { Slope }
@@ -89,7 +89,10 @@ pub fn anchors_of(frame: Frame, member: Size) -> List<Anchor> {
   var anchors = List<Anchor>()
   for number in 1..=beam.size.holes {
     point = beam.spot(number).point() else continue
-    shafts = layers.map(layer => Shaft.between(beam.line, beam.offset(number), beam.layer, layer))
+    shafts = layers.map(((layer, length)) => {
+      Shaft.between(beam.line, beam.offset(number), beam.layer, layer).with_length(length)
+    })
+
     if not shafts.any(shaft => has_room_for_pin(frame.assembly, shaft, member)) { continue }
 
     hole = Hole { beam: member, number }
@@ -142,11 +145,13 @@ fn find_single(frame: Frame, span: Span) -> Fit? {
 
   heading = try span.shift.triangle()
   first = try span.places.first()
-  for layer in layers_for_one(first.start.layer, first.end.layer, frame.spares) {
-    // A shorter beam fits wherever a longer one does, so no later place can be better.
-    for ends in span.places {
-      leg = try leg_along(ends.start, heading)
-      if fit_one(frame, leg, ends.end, layer) is some(fit) { return fit }
+  for (layer, pins) in layers_for_one(first.start.layer, first.end.layer, frame.spares) {
+    for lengths in pins.orders() {
+      // A shorter beam fits wherever a longer one does, so no later place can be better.
+      for ends in span.places {
+        leg = try leg_along(ends.start, heading)
+        if fit_one(frame, leg, ends.end, layer, lengths) is some(fit) { return fit }
+      }
     }
   }
 
@@ -158,8 +163,8 @@ fn find_single(frame: Frame, span: Span) -> Fit? {
 data Reach {
   longest: Side,
   triangles: List<Triangle>,
-  elbow_layers: List<(Layer, Layer)>,
-  splice_layers: List<(Layer, Layer)>,
+  elbow_layers: List<Layering>,
+  splice_layers: List<Layering>,
   max_lap: Int = Int.max_value(),
 }
 
@@ -185,12 +190,16 @@ fn find_elbow(frame: Frame, span: Span, reach: Reach) -> Fit? {
   if reach.elbow_layers.is_empty() { return none }
 
   bends = bends_across(span.shift, reach.triangles, reach.longest)
+  var best: Fit? = none, plans = reach.elbow_layers[..]
   for tied in bends.chunks_by(bend => bend.sharpness()) {
     routes = tied.flat_map(bend => span.places.filter_map(ends => bend.route(ends)))
-    if best_fit(frame, routes, reach.elbow_layers) is some(fit) { return fit }
+    (fit, extra) = best_fit(frame, routes, plans) else continue
+    best = fit
+    plans = with_less_extra(plans, extra)
+    if plans.is_empty() { break }
   }
 
-  none
+  best
 }
 
 fn find_splice(frame: Frame, span: Span, reach: Reach) -> Fit? {
@@ -200,15 +209,19 @@ fn find_splice(frame: Frame, span: Span, reach: Reach) -> Fit? {
 
   length = try Offset.of(try span.shift.triangle()?.length)
   laps = laps_along(length, frame.spares)
+  var best: Fit? = none, plans = reach.splice_layers[..]
   for tied in laps.chunks_by(((near, far)) => far - near) {
     if tied[0].1 - tied[0].0 > reach.max_lap { continue }
 
     routes =
       tied.flat_map(((near, far)) => span.places.map(ends => splice_route(ends, length, near, far)))
-    if best_fit(frame, routes, reach.splice_layers) is some(fit) { return fit }
+    (fit, extra) = best_fit(frame, routes, plans) else continue
+    best = fit
+    plans = with_less_extra(plans, extra)
+    if plans.is_empty() { break }
   }
 
-  none
+  best
 }
 
 fn find_option(frame: Frame, kind: Kind, span: Span, reach: Reach) -> Option? {

@@ -1,12 +1,13 @@
 // Compares the search with trying everything, on small random frames. The model proposes every
-// size, position and layer, and leaves it to `attach` to refuse those that can't be built.
+// size, position, layer and pin, and leaves it to `attach` to refuse those that can't be built.
 
 import ./assembly { Hole, Pin }
-import ./beams { Beam, PinLength }
+import ./beams { Beam }
 import ./brace { Brace, Link, attach }
 import ./frame { Frame }
 import ./grid { Line, Point, Shift, Spot }
-import ./samples { Layout, Sample }
+import ./parts { Part }
+import ./samples { Layout, Sample, short_of_pins, with_stand_ins }
 import ./search { Kind, Option, Request, find_options }
 
 // Every spare beam that has a hole at `from` and lies toward the other point, in every position and
@@ -29,15 +30,26 @@ fn hole_at(beam: Beam, position: Size, point: Point) -> Hole? {
   Hole { beam: position, number: try beam.hole_at(Spot { x: point.x, y: point.y, per: 1 }) }
 }
 
-// Beyond the assembly's rules, no pin may pass through a hole between a new part and an old one.
-fn build(frame: Frame, beams: [Beam], pins: [(Hole, Hole)]) -> Brace? {
+// Builds it with every choice of spare pins that are long enough, or just so if none may stand in.
+fn build(frame: Frame, beams: [Beam], pins: [(Hole, Hole)]) -> List<Brace> {
+  if not frame.spares.covers(beams.map(beam => Part.beam(beam.size))) { return [] }
+
   layers = (frame.assembly.beams + beams).map(beam => beam.layer)
-  var links = List<Link>()
+  owned = frame.spares.pin_lengths()
+  var choices: List<List<Link>> = [[]]
   for (from, to) in pins {
-    length = try PinLength.of((layers[from.beam] - layers[to.beam]).abs() + 1)
-    links.push(Link { from, to, length })
+    exact = (layers[from.beam] - layers[to.beam]).abs() + 1
+    lengths = owned.filter(length => length == exact or (frame.spares.long_pins and length > exact))
+    choices = choices
+      .flat_map(links => lengths.map(length => links + [Link { from, to, length }]))
+      .filter(links => frame.spares.covers(links.map(link => Part.pin(link.length))))
   }
 
+  choices.filter_map(links => build_with(frame, beams, links))
+}
+
+// Beyond the assembly's rules, no pin may pass through a hole between a new part and an old one.
+fn build_with(frame: Frame, beams: [Beam], links: [Link]) -> Brace? {
   brace = attach(frame, beams, links) catch _ { return none }
   for pin in brace.pins() {
     if brace.assembly.beams.count(beam => beam.meets(pin.shaft)) > 2 { return none }
@@ -53,13 +65,20 @@ fn build(frame: Frame, beams: [Beam], pins: [(Hole, Hole)]) -> Brace? {
 pub data End { hole: Hole, point: Point }
 
 pub fn singles(frame: Frame, a: End, b: End) -> List<Brace> {
-  beams_through(frame, a.point, b.point).filter_map(beam => {
-    far = try hole_at(beam, 4, b.point)
+  beams_through(frame, a.point, b.point).flat_map(beam => {
+    far = hole_at(beam, 4, b.point) else return []
     build(frame, [beam], [(a.hole, Hole { beam: 4, number: beam.origin_hole }), (b.hole, far)])
   })
 }
 
-fn join(frame: Frame, a: End, b: End, first: Beam, second: Beam, joints: [(Hole, Hole)]) -> Brace? {
+fn join(
+  frame: Frame,
+  a: End,
+  b: End,
+  first: Beam,
+  second: Beam,
+  joints: [(Hole, Hole)],
+) -> List<Brace> {
   var pins: List<(Hole, Hole)> = [(a.hole, Hole { beam: 4, number: first.origin_hole })]
   pins.extend(joints)
   pins.push((b.hole, Hole { beam: 5, number: second.origin_hole }))
@@ -88,12 +107,14 @@ fn elbows(frame: Frame, a: End, b: End) -> List<Brace> {
       at = Point { x, y }
       if not is_offered_elbow(frame, a, b, at) { continue }
 
-      seconds = beams_through(frame, b.point, at)
+      seconds = beams_through(frame, b.point, at).filter(beam => hole_at(beam, 5, at) is not none)
+      if seconds.is_empty() { continue }
+
       for first in beams_through(frame, a.point, at) {
         near = hole_at(first, 4, at) else continue
         for second in seconds {
           far = hole_at(second, 5, at) else continue
-          braces.push(join(frame, a, b, first, second, [(near, far)]) else continue)
+          braces.append(join(frame, a, b, first, second, [(near, far)]))
         }
       }
     }
@@ -121,9 +142,7 @@ fn splices(frame: Frame, a: End, b: End) -> List<Brace> {
     for second in seconds {
       pairs = shared_holes(first, second)
       for i, near in pairs {
-        for far in pairs[i + 1..] {
-          braces.push(join(frame, a, b, first, second, [near, far]) else continue)
-        }
+        for far in pairs[i + 1..] { braces.append(join(frame, a, b, first, second, [near, far])) }
       }
     }
   }
@@ -207,7 +226,15 @@ fn model_listing(possible: [Option], request: Request) -> Map<Entry, List<Option
 }
 
 // What decides between an option's forms, in order. Less is better.
-data Form { bend: Int, slack: Int, pin_layers: Int, layers: List<Int>, beam_length: Int }
+data Form {
+  extra: Int,
+  bend: Int,
+  slack: Int,
+  pin_layers: Int,
+  layers: List<Int>,
+  beam_length: Int,
+  pins: List<Int>,
+}
 
 Form is Ordered
 
@@ -233,12 +260,17 @@ fn lap_of(pins: [Pin]) -> F64 {
 }
 
 fn form_of(brace: Brace) -> Form {
+  beams = brace.assembly.beams
+  lengths = brace.pins().map(pin => pin.shaft.high - pin.shaft.low + 1)
+  exact = brace.pins().sum(pin => (beams[pin.from.beam].layer - beams[pin.to.beam].layer).abs() + 1)
   Form {
+    extra: lengths.sum() - exact,
     bend: millionths(bend_of(brace.pins())),
     slack: -millionths(lap_of(brace.pins())),
-    pin_layers: brace.pins().sum(pin => pin.shaft.high - pin.shaft.low + 1),
+    pin_layers: lengths.sum(),
     layers: brace.beams().map(beam => Int(beam.layer)),
     beam_length: brace.beams().sum(beam => (beam.size.holes - 1) * beam.size.spacing.halves),
+    pins: lengths,
   }
 }
 
@@ -284,4 +316,45 @@ test "lists the same options as trying everything, in order and each in its best
   }
 
   expect kinds.size == 3
+}
+
+test "with stand-ins, it still lists what trying everything does, each in its best form" {
+  set_time_limit(120s)
+  first_seed = 300 * each(0..2)
+  var stand_ins = List<Kind>()
+  for seed in first_seed..first_seed + 300 {
+    sample = short_of_pins(seed)
+    possible = every_brace(sample)
+    for option in find_options(sample.frame, sample.request()) {
+      if form_of(option.brace).extra > 0 { stand_ins.push(option.kind) }
+    }
+
+    for every_place in [false, true] {
+      for straight in [false, true] {
+        expect_listing(sample, Request { ..sample.request(), every_place, straight }, possible)
+      }
+    }
+  }
+
+  expect Kind.all.all(kind => stand_ins.count(other => other == kind) > 10)
+}
+
+test "a brace that can be built with exact pins looks the same when stand-ins are allowed" {
+  set_time_limit(120s)
+  layout = each(Layout.all)
+  var kept = 0
+  for seed in 0..1500 {
+    sample = Sample(layout, seed)
+    request = Request { ..sample.request(), every_place: seed % 2 == 0 }
+    found = find_options(with_stand_ins(sample.text), request)
+    for exact in find_options(sample.frame, request) {
+      single = Entry { ..entry_of(exact, request), kind: Int(Kind.single) }
+      gives_way =
+        exact.kind is not :single and found.any(option => entry_of(option, request) == single)
+      sample.check(found.has(exact) != gives_way, "the same form, unless one beam will now do")
+      if not gives_way { kept += 1 }
+    }
+  }
+
+  expect kept > 100
 }
