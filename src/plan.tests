@@ -4,7 +4,7 @@
 import ./frame { read_frame }
 import ./motion_model { model_ways }
 import ./report { build_lines }
-import ./samples { linkage }
+import ./samples { linkage, linkage_short_of_pins }
 import ./search { Request, find_options }
 import ./slope { parse_slope }
 
@@ -42,13 +42,19 @@ fn model_step(frame: Frame, members: Size, slope: Slope) -> Option? {
     .first_where(option => model_ways(option.brace.assembly) < ways)
 }
 
-fn model_plan(text: Str, slope: Slope) -> List<Option> {
-  var built: Text = text, frame = read_frame(text), options = List<Option>()
+fn frame_of(text: Str, long_pins: Bool) -> Frame {
+  var frame = read_frame(text)
+  frame.spares.long_pins = long_pins
+  frame
+}
+
+fn model_plan(text: Str, slope: Slope, long_pins: Bool) -> List<Option> {
+  var built: Text = text, frame = frame_of(text, long_pins), options = List<Option>()
   members = frame.names.size
   while model_step(frame, members, slope) is some(option) {
     options.push(option)
     built.add("{build_lines(frame, option.brace).join("\n")}\n")
-    frame = read_frame(built)
+    frame = frame_of(built, long_pins)
     for part in options.flat_map(used => used.brace.parts()) {
       frame.spares.set(part, frame.spares.count(part) - 1)
     }
@@ -60,12 +66,13 @@ fn model_plan(text: Str, slope: Slope) -> List<Option> {
 test "a plan takes the best brace that helps each time, and stops only when there's none" {
   set_time_limit(120s)
   slope = parse_slope(each("45deg", "+4/3", "-10deg")) else panic("it's a slope")
-  var splices = 0, stiffened = 0, unfinished = 0
+  long_pins = each(false, true)
+  var stand_ins = 0, splices = 0, stiffened = 0, unfinished = 0
   for seed in 0..600 {
-    text = linkage(seed)
-    frame = read_frame(text)
+    text = if long_pins { linkage_short_of_pins(seed) } else { linkage(seed) }
+    frame = frame_of(text, long_pins)
     plan = plan_for(frame, slope)
-    expect (text, plan.steps.map(step => step.option)) == (text, model_plan(text, slope))
+    expect (text, plan.steps.map(step => step.option)) == (text, model_plan(text, slope, long_pins))
 
     for step in plan.steps {
       expect model_ways(step.option.brace.assembly) == model_ways(step.frame.assembly) - 1
@@ -74,6 +81,7 @@ test "a plan takes the best brace that helps each time, and stops only when ther
     expect plan.motions.is_stiff() == (model_ways(plan.whole.assembly) == 0)
     expect plan.whole.assembly == (plan.steps.last()?.option.brace.assembly else frame.assembly)
 
+    stand_ins += plan.whole.pins().count(pin => plan.whole.assembly.extra_length(pin) > 0)
     splices += plan.steps.count(step => step.option.kind is :splice)
     if plan.steps.size > 1 {
       if plan.motions.is_stiff() { stiffened += 1 } else { unfinished += 1 }
@@ -82,6 +90,7 @@ test "a plan takes the best brace that helps each time, and stops only when ther
 
   // The samples have the cases that matter.
   expect splices > 30 and stiffened > 10 and unfinished > 30
+  expect if long_pins { stand_ins > 100 } else { stand_ins == 0 }
 }
 
 test "a brace that's in line with the hinge is passed over" {

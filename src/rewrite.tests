@@ -3,11 +3,12 @@ import ./frame { read_frame }
 import ./helpers { corner }
 import ./motion { Motions }
 import ./plan { plan_braces }
-import ./samples { linkage }
+import ./samples { linkage, linkage_short_of_pins }
 import ./slope { Slope }
 
-fn plan_for(text: Str) -> Plan {
-  frame = read_frame(text)
+fn plan_for(text: Str, long_pins: Bool = false) -> Plan {
+  var frame = read_frame(text)
+  frame.spares.long_pins = long_pins
   plan_braces(frame, Motions.of(frame.assembly), Slope { steepness: 45.0, lean: :either })
 }
 
@@ -54,9 +55,11 @@ expect rewritten(corner) == corner
 
 test "the text reads back as the braced frame, and no part is gained or lost" {
   set_time_limit(120s)
+  long_pins = each(false, true)
   for seed in 0..500 {
-    text = linkage(seed).replace("b1", "brace2")
-    (before, plan) = (read_frame(text), plan_for(text))
+    sample = if long_pins { linkage_short_of_pins(seed) } else { linkage(seed) }
+    text = sample.replace("b1", "brace2")
+    (before, plan) = (read_frame(text), plan_for(text, long_pins))
     after = read_frame(braced_text(text, plan))
     expect after.assembly == plan.whole.assembly and after.names == names_with(before, plan.whole)
 

@@ -2,7 +2,7 @@
 // places, and this is much quicker than sliding each spare beam along each of them.
 
 import ./assembly { Assembly }
-import ./beams { Layer, Shaft }
+import ./beams { Layer, PinLength, Shaft }
 import ./clearance { Segment, are_apart }
 import ./fitting { Anchor, has_room_for_pin }
 import ./frame { Frame }
@@ -48,8 +48,15 @@ fn clear_run(frame: Assembly, line: Line, layer: Layer, limit: Offset) -> Offset
 data Berth { pin: Shaft, behind: Int, ahead: Int }
 
 // The line starts at the anchor, and `longest` is the span of the longest spare beam.
-fn berth_at(frame: Assembly, anchor: Anchor, line: Line, layer: Layer, longest: Offset) -> Berth? {
-  pin = Shaft.between(line, 0, anchor.layer, layer)
+fn berth_at(
+  frame: Assembly,
+  anchor: Anchor,
+  line: Line,
+  layer: Layer,
+  pin_length: PinLength,
+  longest: Offset,
+) -> Berth? {
+  pin = Shaft.between(line, 0, anchor.layer, layer).with_length(pin_length)
   if not has_room_for_pin(frame, pin, anchor.hole.beam) { return none }
 
   Berth {
@@ -57,6 +64,13 @@ fn berth_at(frame: Assembly, anchor: Anchor, line: Line, layer: Layer, longest: 
     behind: -clear_run(frame, line, layer, -longest),
     ahead: clear_run(frame, line, layer, longest),
   }
+}
+
+// The same berth with a pin that may be longer, if there's room for that.
+fn Berth.with_pin(self, frame: Assembly, anchor: Anchor, length: PinLength) -> Berth? {
+  pin = @pin.with_length(length)
+  if pin.high > @pin.high and not has_room_for_pin(frame, pin, anchor.hole.beam) { return none }
+  Berth { ..self, pin }
 }
 
 // How far ahead a beam of that size gets, if it's slid back no more than it has to be.
@@ -71,21 +85,24 @@ pub fn has_room_for_single(frame: Frame, ends: Ends) -> Bool {
   sizes = frame.spares.beam_sizes()
     .filter(size => size.span() >= length and length % size.spacing.halves == 0)
   longest = sizes.last()?.span() else return false
-  for (layer, _) in layers_for_one(ends.start.layer, ends.end.layer, frame.spares) {
-    far_pin = Shaft.between(line, length, ends.end.layer, layer)
-    if not has_room_for_pin(frame.assembly, far_pin, ends.end.hole.beam) { continue }
+  for (layer, pins) in layers_for_one(ends.start.layer, ends.end.layer, frame.spares) {
+    for lengths in pins.orders() {
+      far_pin = Shaft.between(line, length, ends.end.layer, layer).with_length(lengths[1])
+      if not has_room_for_pin(frame.assembly, far_pin, ends.end.hole.beam) { continue }
 
-    berth = berth_at(frame.assembly, ends.start, line, layer, longest) else continue
-    if sizes.any(size => berth.reach(size) is some(reach) and reach >= length) { return true }
+      berth = berth_at(frame.assembly, ends.start, line, layer, lengths[0], longest) else continue
+      if sizes.any(size => berth.reach(size) is some(reach) and reach >= length) { return true }
+    }
   }
 
   false
 }
 
+// Each has the shortest pin that reaches its layer.
 fn berths_by_layer(frame: Frame, anchor: Anchor, line: Line, longest: Offset) -> Map<Layer, Berth> {
   var berths = Map<Layer, Berth>()
-  for (layer, _) in layers_reached_from(anchor.layer, frame.spares) {
-    berths[layer] = berth_at(frame.assembly, anchor, line, layer, longest) else continue
+  for (layer, pin_length) in layers_reached_from(anchor.layer, frame.spares) {
+    berths[layer] = berth_at(frame.assembly, anchor, line, layer, pin_length, longest) else continue
   }
 
   berths
@@ -109,18 +126,28 @@ fn Berth.longest_arms(self, sizes: [BeamSize]) -> List<Arm> {
   arms
 }
 
-// The distance between the outermost holes that have room for a pin between those layers.
-fn lap_width(frame: Assembly, line: Line, holes: [Offset], one: Layer, other: Layer) -> Int {
-  joints = holes.map(offset => Shaft.between(line, offset, one, other))
-  near = joints.first_where(joint => has_room_for_pin(frame, joint, none)) else return 0
-  far = joints.last_where(joint => has_room_for_pin(frame, joint, none)) else return 0
+// The distance between the outermost holes that have room for B and C. `lengths` are those of the
+// pins, from A on.
+fn lap_width(
+  frame: Assembly,
+  line: Line,
+  holes: [Offset],
+  plan: Layering,
+  lengths: [PinLength],
+) -> Int {
+  joints = holes.map(offset => Shaft.between(line, offset, plan.first, plan.second))
+  near = joints.first_where(joint => has_room_for_pin(frame, joint.with_length(lengths[1]), none))
+    else return 0
+  far = joints.last_where(joint => has_room_for_pin(frame, joint.with_length(lengths[2]), none))
+    else return 0
   far.offset - near.offset
 }
 
 // The layers of a splice's two beams, and the distance between its middle pins.
 pub data Lap { layers: Layering, width: Int }
 
-// The widest lap that has room, on the best layers that allow it.
+// Of the laps that have room with the least extra length of pins, this is the widest, on the best
+// layers that allow it.
 pub fn widest_lap(frame: Frame, ends: Ends) -> Lap? {
   line = line_toward(ends.start, ends.end)
   length = try Offset.of(line.heading.length)
@@ -131,23 +158,29 @@ pub fn widest_lap(frame: Frame, ends: Ends) -> Lap? {
 
   var best: Lap? = none
   for plan in layers_for_two(ends.start.layer, ends.end.layer, 2, frame.spares) {
-    (one, other) = (plan.first, plan.second)
-    (some(start), some(end)) = (at_start.get(one), at_end.get(other)) else continue
-    if start.ahead + end.ahead - length <= (best?.width else 0) { continue }
+    if best is some(lap) and lap.layers.pins.extra < plan.pins.extra { break }
 
-    seconds = end.short_of(start, other, length).longest_arms(sizes)
-    for first in start.short_of(end, one, length).longest_arms(sizes) {
-      for second in seconds {
-        to_beat = best?.width else 0
-        holes = shared_holes(length, first, second)
-        [near, .., far] = holes else continue
-        if far - near <= to_beat
-            or not frame.spares.covers([:beam(first.size), :beam(second.size)]) {
-          continue
+    (some(near_berth), some(far_berth)) =
+      (at_start.get(plan.first), at_end.get(plan.second)) else continue
+    if near_berth.ahead + far_berth.ahead - length <= (best?.width else 0) { continue }
+
+    for lengths in plan.pins.orders() {
+      start = near_berth.with_pin(frame.assembly, ends.start, lengths[0]) else continue
+      end = far_berth.with_pin(frame.assembly, ends.end, lengths[3]) else continue
+      seconds = end.short_of(start, plan.second, length).longest_arms(sizes)
+      for first in start.short_of(end, plan.first, length).longest_arms(sizes) {
+        for second in seconds {
+          to_beat = best?.width else 0
+          holes = shared_holes(length, first, second)
+          [near, .., far] = holes else continue
+          if far - near <= to_beat
+              or not frame.spares.covers([:beam(first.size), :beam(second.size)]) {
+            continue
+          }
+
+          width = lap_width(frame.assembly, line, holes, plan, lengths)
+          if width > to_beat { best = Lap { layers: plan, width } }
         }
-
-        width = lap_width(frame.assembly, line, holes, one, other)
-        if width > to_beat { best = Lap { layers: plan, width } }
       }
     }
   }

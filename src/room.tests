@@ -1,5 +1,5 @@
 import ./frame { read_frame }
-import ./samples { Layout, Sample, linkage }
+import ./samples { Layout, Sample, linkage, linkage_short_of_pins, short_of_pins, with_stand_ins }
 import ./search { Option, Request, anchors_of, find_options, straight_option }
 
 // Compares each place with the listing, which doesn't measure the room first. Returns the listing.
@@ -41,4 +41,21 @@ test "there's room exactly where a brace is listed, and it comes out in the same
 
   expect options.count(option => option.kind is :single) > 500
   expect options.count(option => option.kind is :splice) > 500
+}
+
+test "the same holds with stand-ins" {
+  set_time_limit(120s)
+  var options = List<Option>()
+  for seed in 0..3000 { options.append(compare_places(short_of_pins(seed))) }
+
+  for seed in 0..1000 {
+    text = linkage_short_of_pins(seed)
+    options.append(compare_places(Sample { text, frame: with_stand_ins(text), start: 1, end: 0 }))
+  }
+
+  options.retain(
+    option => option.brace.pins().any(pin => option.brace.assembly.extra_length(pin) > 0)
+  )
+  expect options.count(option => option.kind is :single) > 300
+  expect options.count(option => option.kind is :splice) > 300
 }

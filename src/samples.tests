@@ -234,7 +234,7 @@ pub fn with_stand_ins(text: Str) -> Frame {
 }
 
 // Replaces the spare pins with about that many, of mixed lengths.
-pub fn with_few_pins(text: Str, seed: Int, count: Int) -> Text {
+fn with_few_pins(text: Str, seed: Int, count: Int) -> Text {
   var rng = random.new(u64(seed) + 1)
   var lines = text.lines().filter(line => not line.contains(" pins of ")).map(line => "{line}\n")
   for _ in 0..count + rng.below(2) {
@@ -274,4 +274,10 @@ pub fn short_of_pins(seed: Int) -> Sample {
 
   text = with_few_pins(text, seed, 4)
   Sample { text, frame: with_stand_ins(text), start: 0, end: 1 }
+}
+
+// A linkage with few short pins to spare or none, and some of whose own pins have extra length.
+pub fn linkage_short_of_pins(seed: Int) -> Text {
+  text = with_few_pins(with_longer_pins(linkage(seed), seed), seed, 4 + seed % 16)
+  if seed % 3 == 0 { text } else { text.replace("pins of 2", "pins of 3") }
 }
