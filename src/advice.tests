@@ -1,7 +1,7 @@
 import ./frame { read_frame }
 import ./helpers { corner }
 import ./parts { describe }
-import ./samples { Layout, Sample }
+import ./samples { Layout, Sample, with_stand_ins }
 import ./search { find_options }
 import ./search_model { singles, slanted_pairs }
 import ./slope { Slope }
@@ -16,6 +16,13 @@ test "suggests only what's missing" {
     == "1 pin of 3 layers"
   expect advice([corner, "spare 1 pin of 3 layers", "spare 1 pin of 2 layers"])
     == "1 beam of 11 holes"
+}
+
+test "asks for exact pins, even if a spare one could stand in" {
+  frame = with_stand_ins("{corner}\nspare 2 pins of 3 layers")
+  request = Request { start: 0, end: 1, slope: Slope { steepness: 0.0, lean: :either }, top: 5 }
+  expect parts_to_get(frame, request).map(parts => describe(parts))
+    == "1 beam of 11 holes, 1 pin of 2 layers"
 }
 
 test "suggests a half-step beam for members that are half a step out" {

@@ -1,6 +1,7 @@
-// braces FRAME MEMBER MEMBER [--slope SLOPE] [--top N] [--straight] [--every-place] [--svg FILE]
+// braces FRAME MEMBER MEMBER [--slope SLOPE] [--top N] [--straight] [--every-place] [--long-pins]
+//   [--svg FILE]
 // braces FRAME --check
-// braces FRAME --stiffen [--slope SLOPE] [--svg FILE] [--save FILE]
+// braces FRAME --stiffen [--slope SLOPE] [--long-pins] [--svg FILE] [--save FILE]
 
 import cli
 import file_changes
@@ -28,6 +29,7 @@ data Options {
   top: Top?,  // how many options to show (5 by default)
   straight: Bool,  // leave out elbows
   every_place: Bool,  // also show the same brace at other holes
+  long_pins: Bool,  // let a longer spare pin stand in for a shorter one
   svg: cli.File?,  // also draw the braces to scale in this file
   check: Bool,  // name no beams, and say what can still move
   stiffen: Bool,  // name no beams, and plan braces for the whole frame
@@ -65,7 +67,7 @@ fn Options.job(self) -> Job {
   if @save is not none and not @stiffen { fail Failure.bad_input("--save needs --stiffen") }
 
   if @check {
-    if @is_for_members() or @slope is not none or @svg is not none or @stiffen {
+    if @is_for_members() or @slope is not none or @long_pins or @svg is not none or @stiffen {
       fail Failure.bad_input("--check takes only a frame")
     }
 
@@ -98,10 +100,13 @@ fn load_text(file: cli.FileOrDash) -> Text {
   bytes.into_text() else fail Failure.bad_input("{file.text()}: it isn't UTF-8 text")
 }
 
-fn load_frame(file: cli.FileOrDash, text: Str) -> Frame {
-  read_frame(text) catch BadLine(line) {
+fn load_frame(file: cli.FileOrDash, text: Str, long_pins: Bool) -> Frame {
+  var frame = read_frame(text) catch BadLine(line) {
     fail Failure.bad_input("{file.text()}: line {line.number}: {line.reason}")
   }
+
+  frame.spares.long_pins = long_pins
+  frame
 }
 
 fn find_member(frame: Frame, name: Str) -> Size {
@@ -218,7 +223,7 @@ fn join(first: Str, second: Str, options: Options) -> u8 {
       and every option in drawn { is_as_asked(option, frame, first, second) }
   }
 
-  frame = load_frame(options.frame, load_text(options.frame))
+  frame = load_frame(options.frame, load_text(options.frame), options.long_pins)
   request = request_for(frame, first, second, options)
   found = find_options(frame, request)
   if found.is_empty() {
@@ -248,10 +253,10 @@ fn motions_of(frame: Frame, file: cli.FileOrDash) -> Motions {
 
 fn check(file: cli.FileOrDash) -> u8 {
   claim if succeeds and result == 0 {
-    any load_frame(_, _) returned frame { is_rigid(frame.assembly) }
+    any load_frame(_, _, _) returned frame { is_rigid(frame.assembly) }
   }
 
-  frame = load_frame(file, load_text(file))
+  frame = load_frame(file, load_text(file), long_pins: false)
   motions = motions_of(frame, file)
   print(motion_text(frame.names, motions))
   if motions.is_stiff() { 0 } else { exit_can_move }
@@ -263,7 +268,7 @@ fn stiffen(options: Options) -> u8 {
   // What's printed and saved is a plan for the frame that was read, with its own spares.
   claim before plan_text(frame, plan, _) { load_frame returned frame and plan.whole.suits(frame) }
   claim before braced_text(text, plan) {
-    any load_frame(_, source) returned frame { source == text and plan.whole.suits(frame) }
+    any load_frame(_, source, _) returned frame { source == text and plan.whole.suits(frame) }
   }
 
   claim if succeeds and result == 0 {
@@ -271,7 +276,7 @@ fn stiffen(options: Options) -> u8 {
   }
 
   text = load_text(options.frame)
-  frame = load_frame(options.frame, text)
+  frame = load_frame(options.frame, text, options.long_pins)
   motions = motions_of(frame, options.frame)
   slope = options.wanted_slope()
   if options.save is some(out) { check_save(out, options.svg) }

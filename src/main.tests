@@ -3,7 +3,7 @@ import sim
 import server/scenarios { CommandResult, check_concurrent, read_file, run_command, write_file }
 import ./helpers { corner }
 import ./printout { build_each }
-import ./samples { Layout, Sample }
+import ./samples { Layout, Sample, short_of_pins }
 
 const stocked = """
   {corner}
@@ -275,7 +275,7 @@ test "--check takes a frame with beams, and nothing else" with scenarios {
   with_tool(() => {
     for extra in [
       "base", "base mast", "-s 45deg", "-n 5", "--straight", "--every-place", "--svg a",
-      "--stiffen",
+      "--stiffen", "--long-pins",
     ] {
       expect run_command("corner --check {extra}") == refusal("--check takes only a frame")
     }
@@ -699,5 +699,362 @@ test "work that's put in the file during a run is kept" with scenarios {
     } else {
       expect read_file("out") == "my work"
     }
+  })
+}
+
+test "--long-pins lets a pin of 3 layers stand in for one of 2" with scenarios {
+  frame = """
+    beam base: 11 holes, hole 1 at (0, 0), toward (10, 0), layer 1
+    beam mast: 9 holes, hole 1 at (0, 0), toward (0, 8), layer 2
+    pin base 1 to mast 1
+    spare 1 beam of 7 holes
+    spare 2 pins of 3 layers
+    """
+
+  expected = """
+    Braces from base to mast, for a slope of 36.9°
+    o is a hole, * a pin of the frame, █ the brace, and A to D its pins.
+
+    Option 1: one beam, 3 parts
+      Slope: 36.9° falling from end to end, 0.0° off
+      Shape: a 3-4-5 triangle
+      Parts: 1 beam of 7 holes, 2 pins of 3 layers
+
+       8  ·   o   ·   ·   ·   ·   ·   ·   ·   ·
+              │
+       7  ·   o   ·   ·   ·   ·   ·   ·   ·   ·
+              │
+       6  ·   o   ·   ·   ·   ·   ·   ·   ·   ·
+              │
+       5  ·   o   ·   ·   ·   ·   ·   ·   ·   ·
+              │
+       4  ·   o   ·   ·   ·   ·   ·   ·   ·   ·
+           █▄▄│
+       3  ·  ▀B▄  ·   ·   ·   ·   ·   ·   ·   ·
+              │▀▀█▄
+       2  ·   o   ▀█▄▄·   ·   ·   ·   ·   ·   ·
+              │      ▀█▄
+       1  ·   o   ·   ·▀▀█▄   ·   ·   ·   ·   ·
+              │           ▀█▄▄
+       0  ·   *───o───o───o──▀A───o───o───o───o
+          -1  0   1   2   3   4   5   6   7   8
+
+      beam brace1: 7 holes, hole 1 at (4, 0), toward (0, 3), layer 3
+      pin base 5 to brace1 1      # A at (4, 0), layers 1 to 3
+      pin mast 4 to brace1 6, 3 layers long  # B at (0, 3), layers 2 to 4
+
+
+    """
+
+  with_tool(() => {
+    write_file("frame.txt", frame)
+    expect run_command("frame.txt base mast --slope 3/4 --top 1 --long-pins")
+      == CommandResult { stdout: expected }
+  })
+}
+
+test "a frame may give a pin's exact length, and nothing stands in without --long-pins"
+    with scenarios {
+  frame = """
+    beam base: 11 holes, hole 1 at (0, 0), toward (10, 0), layer 1
+    beam mast: 9 holes, hole 1 at (0, 0), toward (0, 8), layer 2
+    pin base 1 to mast 1, 2 layers long
+    spare 1 beam of 7 holes
+    spare 2 pins of 3 layers
+    """
+
+  expected = """
+    No brace fits between base and mast with your spare parts.
+    One would fit if you also had 1 pin of 2 layers.
+
+    """
+
+  with_tool(() => {
+    write_file("frame.txt", frame)
+    expect run_command("frame.txt base mast") == CommandResult { exit_code: 1, stdout: expected }
+  })
+}
+
+test "--long-pins shows a brace with exact pins if it can" with scenarios {
+  frame = """
+    beam low: 5 holes, hole 1 at (0, 0), toward (1, 0), layer 2
+    beam high: 5 holes, hole 1 at (0, 3), toward (1, 3), layer 2
+    spare 1 beam of 6 holes
+    spare 2 pins of 3 layers
+    """
+
+  expected = """
+    Braces from low to high, for a slope of 36.9° rising
+    o is a hole, * a pin of the frame, █ the brace, and A to D its pins.
+
+    Option 1: one beam, 3 parts
+      Slope: 36.9° rising from end to end, 0.0° off
+      Shape: a 3-4-5 triangle
+      Parts: 1 beam of 6 holes, 2 pins of 3 layers
+
+      3  o───o───o───o──▄B
+                     ▄█▀▀
+      2  ·   ·   ·▄▄█▀   ·
+                ▄█▀
+      1  ·   ▄█▀▀·   ·   ·
+          ▄▄█▀
+      0  A▀──o───o───o───o
+         0   1   2   3   4
+
+      beam brace1: 6 holes, hole 1 at (0, 0), toward (4, 3), layer 4
+      pin low 1 to brace1 1       # A at (0, 0), layers 2 to 4
+      pin high 5 to brace1 6      # B at (4, 3), layers 2 to 4
+
+
+    """
+
+  with_tool(() => {
+    write_file("frame.txt", frame)
+    expect run_command("frame.txt low high --slope +3/4 --top 1 --long-pins")
+      == CommandResult { stdout: expected }
+  })
+}
+
+test "--long-pins takes the least extra length, and gives A the shorter pin" with scenarios {
+  frame = """
+    beam low: 5 holes, hole 1 at (0, 0), toward (1, 0), layer 1
+    beam high: 5 holes, hole 1 at (0, 3), toward (1, 3), layer 1
+    spare 1 beam of 6 holes
+    spare 1 pin of 5 layers
+    spare 1 pin of 4 layers
+    spare 1 pin of 2 layers
+    """
+
+  expected = """
+    Braces from low to high, for a slope of 36.9° rising
+    o is a hole, * a pin of the frame, █ the brace, and A to D its pins.
+
+    Option 1: one beam, 3 parts
+      Slope: 36.9° rising from end to end, 0.0° off
+      Shape: a 3-4-5 triangle
+      Parts: 1 beam of 6 holes, 1 pin of 4 layers, 1 pin of 5 layers
+
+      3  o───o───o───o──▄B
+                     ▄█▀▀
+      2  ·   ·   ·▄▄█▀   ·
+                ▄█▀
+      1  ·   ▄█▀▀·   ·   ·
+          ▄▄█▀
+      0  A▀──o───o───o───o
+         0   1   2   3   4
+
+      beam brace1: 6 holes, hole 1 at (0, 0), toward (4, 3), layer 4
+      pin low 1 to brace1 1       # A at (0, 0), layers 1 to 4
+      pin high 5 to brace1 6, 5 layers long  # B at (4, 3), layers 1 to 5
+
+
+    """
+
+  with_tool(() => {
+    write_file("frame.txt", frame)
+    expect run_command("frame.txt low high --slope +3/4 --top 1 --long-pins")
+      == CommandResult { stdout: expected }
+  })
+}
+
+test "--long-pins may use stand-ins in the middle of a splice" with scenarios {
+  frame = """
+    beam low: 7 holes, hole 1 at (0, 0), toward (1, 0), layer 1
+    beam high: 7 holes, hole 1 at (0, 8), toward (1, 8), layer 1
+    spare 2 beams of 7 holes
+    spare 1 pin of 2 layers
+    spare 3 pins of 3 layers
+    """
+
+  expected = """
+    Braces from low to high, for a slope of 53.1° rising
+    o is a hole, * a pin of the frame, █ the brace, and A to D its pins.
+
+    Option 1: two beams spliced in a line, 6 parts
+      Slope: 53.1° rising from end to end, 0.0° off
+      Shape: a 6-8-10 triangle
+      Parts: 2 beams of 7 holes, 1 pin of 2 layers, 3 pins of 3 layers
+
+      8  o───o───o───o───o───o──▄D
+                               ██
+      7  ·   ·   ·   ·   ·   ▄█▀ ·
+                            ██
+      6  ·   ·   ·   ·   ·▄█▀·   ·
+                         ██
+      5  ·   ·   ·   · C█▀   ·   ·
+                      ██
+      4  ·   ·   ·  ▄█▀  ·   ·   ·
+                   ██
+      3  ·   ·   ▄█B ·   ·   ·   ·
+                ██
+      2  ·   ·▄█▀·   ·   ·   ·   ·
+             ██
+      1  · ▄█▀   ·   ·   ·   ·   ·
+          ██
+      0  A▀──o───o───o───o───o───o
+         0   1   2   3   4   5   6
+
+      beam brace1: 7 holes, hole 1 at (0, 0), toward (6, 8), layer 2
+      beam brace2: 7 holes, hole 1 at (6, 8), toward (0, 0), layer 3
+      pin low 1 to brace1 1       # A at (0, 0), layers 1 to 2
+      pin brace1 5 to brace2 7, 3 layers long  # B, layers 2 to 4
+      pin brace1 7 to brace2 5, 3 layers long  # C, layers 2 to 4
+      pin high 7 to brace2 1      # D at (6, 8), layers 1 to 3
+
+
+    """
+
+  with_tool(() => {
+    write_file("frame.txt", frame)
+    expect run_command("frame.txt low high --slope +4/3 --top 1 --straight --long-pins")
+      == CommandResult { stdout: expected }
+  })
+}
+
+test "--stiffen --long-pins names and saves the pins that are really used" with scenarios {
+  frame = """
+    # Two posts that swing on a base.
+    beam base: 15 holes, hole 1 at (0, 0), toward (14, 0), layer 2
+    beam left: 9 holes, hole 1 at (0, 0), toward (0, 8), layer 3
+    beam right: 9 holes, hole 1 at (14, 0), toward (14, 8), layer 3
+    pin base 1 to left 1
+    pin base 15 to right 1
+    spare 1 beam of 11 holes
+    spare 1 beam of 7 holes
+    spare 1 pin of 2 layers
+    spare 3 pins of 3 layers
+
+    """
+
+  expected = """
+    The frame can move in 2 ways.
+      Group 1: base
+      Group 2: left
+      Group 3: right
+
+    o is a hole, * a pin of the frame, █ the brace, and A to D its pins.
+
+    Brace 1: base to left, one beam, 3 parts
+      Slope: 53.1° falling from end to end, 8.1° off
+      Shape: a 6-8-10 triangle
+      Parts: 1 beam of 11 holes, 1 pin of 2 layers, 1 pin of 3 layers
+
+       8  B▄  ·   ·   ·   ·   ·   ·   ·   ·   ·   ·
+          │██
+       7  o ▀█▄   ·   ·   ·   ·   ·   ·   ·   ·   ·
+          │   ██
+       6  o   ·▀█▄·   ·   ·   ·   ·   ·   ·   ·   ·
+          │      ██
+       5  o   ·   ▀█▄ ·   ·   ·   ·   ·   ·   ·   ·
+          │         ██
+       4  o   ·   ·  ▀█▄  ·   ·   ·   ·   ·   ·   ·
+          │            ██
+       3  o   ·   ·   · ▀█▄   ·   ·   ·   ·   ·   ·
+          │               ██
+       2  o   ·   ·   ·   ·▀█▄·   ·   ·   ·   ·   ·
+          │                  ██
+       1  o   ·   ·   ·   ·   ▀█▄ ·   ·   ·   ·   ·
+          │                     ██
+       0  *───o───o───o───o───o──▀A───o───o───o───o
+          0   1   2   3   4   5   6   7   8   9   10
+
+      beam brace1: 11 holes, hole 1 at (6, 0), toward (0, 8), layer 1
+      pin base 7 to brace1 1      # A at (6, 0), layers 1 to 2
+      pin left 9 to brace1 11     # B at (0, 8), layers 1 to 3
+
+    Brace 2: base to right, one beam, 3 parts
+      Slope: 36.9° rising from end to end, 8.1° off
+      Shape: a 3-4-5 triangle
+      Parts: 1 beam of 7 holes, 2 pins of 3 layers
+
+       8  ·   ·   ·   ·   ·   ·   ·   ·   o   ·
+                                          │
+       7  ·   ·   ·   ·   ·   ·   ·   ·   o   ·
+                                          │
+       6  ·   ·   ·   ·   ·   ·   ·   ·   o   ·
+                                          │
+       5  ·   ·   ·   ·   ·   ·   ·   ·   o   ·
+                                          │
+       4  ·   ·   ·   ·   ·   ·   ·   ·   o   ·
+                                          │▄▄█
+       3  ·   ·   ·   ·   ·   ·   ·   ·  ▄B▀  ·
+                                      ▄█▀▀│
+       2  ·   ·   ·   ·   ·   ·   ·▄▄█▀   o   ·
+                                 ▄█▀      │
+       1  ·   ·   ·   ·   ·   ▄█▀▀·   ·   o   ·
+                           ▄▄█▀           │
+       0  *───o───o───o───A▀──o───o───o───*   ·
+          6   7   8   9   10  11  12  13  14  15
+
+      beam brace2: 7 holes, hole 1 at (10, 0), toward (14, 3), layer 1
+      pin base 11 to brace2 1, 3 layers long  # A at (10, 0), layers 1 to 3
+      pin right 4 to brace2 6     # B at (14, 3), layers 1 to 3
+
+    Parts in all: 1 beam of 11 holes, 1 beam of 7 holes, 1 pin of 2 layers, 3 pins of 3 layers
+    The frame is stiff.
+
+    """
+
+  with_tool(() => {
+    write_file("frame.txt", frame)
+    expect run_command("frame.txt --stiffen --long-pins --save braced.txt")
+      == CommandResult { stdout: expected }
+    expect run_command("braced.txt --check") == CommandResult { stdout: "The frame is stiff.\n" }
+    expect read_file("braced.txt")
+      == frame.replace("spare 1", "spare 0").replace("spare 3", "spare 0") + """
+        beam brace1: 11 holes, hole 1 at (6, 0), toward (0, 8), layer 1
+        pin base 7 to brace1 1      # A at (6, 0), layers 1 to 2
+        pin left 9 to brace1 11     # B at (0, 8), layers 1 to 3
+        beam brace2: 7 holes, hole 1 at (10, 0), toward (14, 3), layer 1
+        pin base 11 to brace2 1, 3 layers long  # A at (10, 0), layers 1 to 3
+        pin right 4 to brace2 6     # B at (14, 3), layers 1 to 3
+
+        """
+  })
+}
+
+test "a pin that's too short for its holes is refused" with scenarios {
+  frame = """
+    beam base: 11 holes, hole 1 at (0, 0), toward (10, 0), layer 1
+    beam mast: 9 holes, hole 1 at (0, 0), toward (0, 8), layer 3
+    pin base 1 to mast 1, 2 layers long
+    spare 1 beam of 7 holes
+    spare 2 pins of 3 layers
+    """
+
+  with_tool(() => {
+    write_file("frame.txt", frame)
+    expect run_command("frame.txt base mast --long-pins")
+      == refusal("frame.txt: line 3: this pin is too short, since those two holes need 3 layers")
+  })
+}
+
+test "what's printed with --long-pins builds the options, and describes them truly" with scenarios {
+  set_time_limit(120s)
+  with_tool(() => {
+    for seed in 0..600 {
+      sample = short_of_pins(seed)
+      outcome = run_command("- low high -s 30deg -n 1000 --long-pins", input: sample.text)
+      wanted = find_options(sample.frame, sample.request()).map(option => option.brace.assembly)
+      expect outcome.exit_code == if wanted.is_empty() { 1 } else { 0 }
+      expect build_each(sample, outcome.stdout, 30.0) == wanted
+    }
+  })
+}
+
+test "a stand-in's extra length needs room, and may stick out above the last layer" with scenarios {
+  frame = """
+    beam low: 2 holes, hole 1 at (0, 0), toward (-1, 0), layer 1
+    beam high: 2 holes, hole 1 at (4, 3), toward (5, 3), layer 999
+    spare 1 beam of 6 holes
+    spare 2 pins of 1000 layers
+    """
+
+  // The lid is solid over the pin, or has a hole there.
+  lid = "beam lid: 2 holes, hole 1 at ({each("3.5", "4")}, 3), toward (5, 3), layer 1000"
+  with_tool(() => {
+    expect run_command("- low high --long-pins", input: frame).stdout
+      .contains("  pin high 1 to brace1 6, 1000 layers long  # B at (4, 3), layers 999 to 1998\n")
+    expect run_command("- low high --long-pins", input: "{frame}\n{lid}").exit_code == 1
   })
 }

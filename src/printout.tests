@@ -16,7 +16,7 @@ fn place_of(pin: Pin, beams: [Beam]) -> Place {
 
 fn layers_of(pin: Pin, beams: [Beam]) -> (Int, Int) {
   (one, other) = (beams[pin.from.beam].layer, beams[pin.to.beam].layer)
-  (min(one, other), max(one, other))
+  (min(one, other), min(one, other) + pin.shaft.length() - 1)
 }
 
 fn note_for(pin: Pin, letter: Char, beams: [Beam]) -> Text {
@@ -103,7 +103,13 @@ pub fn build_each(sample: Sample, output: Str, wanted: F64) -> List<Assembly> {
 
     for at, pin in pins {
       letter = "ABCD".char_list()[at]
-      expect steps.lines()[beams.size + at].cut_text("# ").1 == note_for(pin, letter, built.beams)
+      (line, note) = steps.lines()[beams.size + at].cut_text("  # ")
+      expect note == note_for(pin, letter, built.beams)
+
+      // Only a stand-in's line gives a length.
+      exact = (built.beams[pin.from.beam].layer - built.beams[pin.to.beam].layer).abs() + 1
+      expect line.ends_with(" layers long") == (pin.shaft.length() > exact)
+      expect sample.frame.spares.long_pins or pin.shaft.length() == exact
 
       // A character is a quarter of a step wide, and half a step tall.
       place = place_of(pin, built.beams)
