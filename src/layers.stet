@@ -43,11 +43,24 @@ pub data Layering { first: Layer, second: Layer, pins: Pins }
 
 // The same for two beams, which are pinned to a member each, and `joints` times to each other.
 pub fn layers_for_two(start: Layer, end: Layer, joints: Size, spares: Stock) -> List<Layering> {
+  firsts = layers_reached_from(start, spares).map(reached => reached.0)
+  seconds = layers_reached_from(end, spares).map(reached => reached.0)
+  layers_among(firsts, seconds, start, end, joints, spares)
+}
+
+// The same, where only some layers are open to each beam.
+pub fn layers_among(
+  firsts: [Layer],
+  seconds: [Layer],
+  start: Layer,
+  end: Layer,
+  joints: Size,
+  spares: Stock,
+) -> List<Layering> {
   tray = Tray.of(spares)
-  seconds = layers_reached_from(end, spares)
   var plans = List<Layering>()
-  for (first, _) in layers_reached_from(start, spares) {
-    for (second, _) in seconds {
+  for first in firsts {
+    for second in seconds {
       var needed = List.filled(joints + 2, length_between(first, second))
       needed[0] = length_between(start, first)
       needed[joints + 1] = length_between(end, second)

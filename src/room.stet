@@ -7,7 +7,7 @@ import ./clearance { Segment, are_apart }
 import ./fitting { Anchor, has_room_for_pin }
 import ./frame { Frame }
 import ./grid { Line, Offset, halves_per_step }
-import ./layers { Layering, layers_for_one, layers_for_two, layers_reached_from }
+import ./layers { Layering, layers_among, layers_for_one, layers_reached_from }
 import ./parts { BeamSize }
 import ./routes { Arm, Ends, line_toward, shared_holes }
 
@@ -108,6 +108,22 @@ fn berths_by_layer(frame: Frame, anchor: Anchor, line: Line, longest: Offset) ->
   berths
 }
 
+// How far ahead any of the sizes gets.
+fn Berth.farthest(self, sizes: [BeamSize]) -> Int {
+  sizes.filter_map(size => @reach(size)).max() else 0
+}
+
+fn farthest(berths: Map<Layer, Berth>, sizes: [BeamSize]) -> Int {
+  berths.map((_, berth) => berth.farthest(sizes)).max() else 0
+}
+
+// The layers on which a beam gets past that distance.
+fn layers_past(berths: Map<Layer, Berth>, distance: Int, sizes: [BeamSize]) -> List<Layer> {
+  berths.filter_map((layer, berth) => {
+    if berth.farthest(sizes) > max(distance, 0) { layer } else { none }
+  })
+}
+
 // A splice's beam stops a step short of the pin at the far end, if that's in its layer.
 fn Berth.short_of(self, other: Berth, layer: Layer, length: Int) -> Berth {
   if not other.pin.low <= layer <= other.pin.high { return self }
@@ -156,8 +172,12 @@ pub fn widest_lap(frame: Frame, ends: Ends) -> Lap? {
   at_start = berths_by_layer(frame, ends.start, line, longest)
   at_end = berths_by_layer(frame, ends.end, line_toward(ends.end, ends.start), longest)
 
+  // Long stand-ins reach very many pairs of layers, so most are ruled out before they're paired.
+  firsts = layers_past(at_start, length - farthest(at_end, sizes), sizes)
+  seconds = layers_past(at_end, length - farthest(at_start, sizes), sizes)
+
   var best: Lap? = none
-  for plan in layers_for_two(ends.start.layer, ends.end.layer, 2, frame.spares) {
+  for plan in layers_among(firsts, seconds, ends.start.layer, ends.end.layer, 2, frame.spares) {
     if best is some(lap) and lap.layers.pins.extra < plan.pins.extra { break }
 
     (some(near_berth), some(far_berth)) =
@@ -167,9 +187,9 @@ pub fn widest_lap(frame: Frame, ends: Ends) -> Lap? {
     for lengths in plan.pins.orders() {
       start = near_berth.with_pin(frame.assembly, ends.start, lengths[0]) else continue
       end = far_berth.with_pin(frame.assembly, ends.end, lengths[3]) else continue
-      seconds = end.short_of(start, plan.second, length).longest_arms(sizes)
+      far_arms = end.short_of(start, plan.second, length).longest_arms(sizes)
       for first in start.short_of(end, plan.first, length).longest_arms(sizes) {
-        for second in seconds {
+        for second in far_arms {
           to_beat = best?.width else 0
           holes = shared_holes(length, first, second)
           [near, .., far] = holes else continue
