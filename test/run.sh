@@ -54,3 +54,12 @@ done
 cmp frame kept
 [ ! -s empty ]
 [ ! -e new ]
+
+# The longest pins stand in for short ones, in every kind of brace.
+sed '/^spare/d' swinging > long
+printf 'spare 2 beams of 7 holes\nspare 4 pins of 1000 layers\n' >> long
+timeout 60 "$PROGRAM" long base mast --long-pins --top 100 > listed
+for kind in 'one beam' 'with an elbow' 'spliced in a line'; do grep -q "$kind" listed; done
+"$PROGRAM" long --stiffen --long-pins --save long_braced > plan
+grep -qx 'spare 2 pins of 1000 layers' long_braced
+"$PROGRAM" long_braced --check > checked

@@ -24,3 +24,9 @@ grep -v rail frame | "$PROGRAM" - base mast --top 2000 > out
 [ "$(grep -c '^Option' out)" = 2000 ]
 grep -q 'two beams with an elbow' out
 echo "both runs took $(( $(date +%s) - start )) s"
+
+# With no short pins, both kinds are found with stand-ins.
+grep -v -e rail -e 'pins of 2' frame | "$PROGRAM" - base mast --top 2000 --long-pins > out
+[ "$(grep -c '^Option' out)" = 2000 ]
+grep -q 'two beams with an elbow' out
+grep -q ', 3 layers long  # ' out

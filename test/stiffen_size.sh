@@ -14,12 +14,12 @@ plan_rails() {
       echo "spare 90 beams of $holes holes"
       echo "spare 90 beams of $holes half-step holes"
     done
-    for length in $(seq 2 "$longest_pin"); do echo "spare 400 pins of $length layers"; done
+    for length in $(seq "$shortest_pin" "$longest_pin"); do echo "spare 400 pins of $length layers"; done
   } > frame
 
   rm -f braced
   code=0
-  timeout 30 "$PROGRAM" frame --stiffen --save braced --svg plan.svg > plan || code=$?
+  timeout 30 "$PROGRAM" frame --stiffen $flags --save braced --svg plan.svg > plan || code=$?
   if [ "$code" != "$expected" ]; then
     echo "exit $code, where 124 is a timeout, on $layers layers with pins up to $longest_pin and $*"
     exit 1
@@ -36,6 +36,9 @@ plan_rails() {
   fi
 }
 
+shortest_pin=2
+flags=
+
 expected=0
 plan_rails 6 6 3 5 7 9 11 13 15 25 35
 plan_rails 3 6 4 5
@@ -44,6 +47,17 @@ expected=1
 plan_rails 3 2 $(seq 2 35)
 plan_rails 3 6 $(seq 20 35)
 plan_rails 6 6 1000
+
+# The only pins are long ones, which reach many layers as stand-ins.
+flags=--long-pins
+shortest_pin=6
+expected=0
+plan_rails 6 6 3 5 7 9 11 13 15 25 35
+grep -q ', 6 layers long  # ' braced
+
+shortest_pin=12
+expected=1
+plan_rails 3 12 $(seq 20 35)
 
 # A chain of 1,000 of the longest beams, each hinged to the one before it.
 awk 'BEGIN { for (n = 0; n < 1000; n++) {
