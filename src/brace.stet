@@ -35,7 +35,14 @@ pub spec fn Brace.suits(self, frame: Frame) -> Bool {
       @pins().count(other => other.shaft.part() == pin.shaft.part())
         <= frame.spares.count(pin.shaft.part())
     })
-    and (frame.spares.long_pins or every pin in @pins() { @assembly.extra_length(pin) == 0 })
+    and (frame.spares.long_pins or every pin in @pins() { is_exact(pin, @assembly.beams) })
+}
+
+// It's just as long as the layers that it joins and crosses.
+spec fn is_exact(pin: Pin, beams: [Beam]) -> Bool {
+  first = beams.get(pin.from.beam) else return false
+  second = beams.get(pin.to.beam) else return false
+  pin.shaft.part() == :pin((first.layer - second.layer).abs() + 1)
 }
 
 // The new parts make a chain between those two beams of the frame. Either one beam is pinned to

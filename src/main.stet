@@ -101,6 +101,8 @@ fn load_text(file: cli.FileOrDash) -> Text {
 }
 
 fn load_frame(file: cli.FileOrDash, text: Str, long_pins: Bool) -> Frame {
+  claim if succeeds { result.spares.long_pins == long_pins }
+
   var frame = read_frame(text) catch BadLine(line) {
     fail Failure.bad_input("{file.text()}: line {line.number}: {line.reason}")
   }
@@ -223,6 +225,10 @@ fn join(first: Str, second: Str, options: Options) -> u8 {
       and every option in drawn { is_as_asked(option, frame, first, second) }
   }
 
+  // A pin stands in for a shorter one only if the command line says that it may.
+  claim before option_text(frame, _, _, _) { frame.spares.long_pins == options.long_pins }
+  claim before sheet(frame, _, _) { frame.spares.long_pins == options.long_pins }
+
   frame = load_frame(options.frame, load_text(options.frame), options.long_pins)
   request = request_for(frame, first, second, options)
   found = find_options(frame, request)
@@ -270,6 +276,9 @@ fn stiffen(options: Options) -> u8 {
   claim before braced_text(text, plan) {
     any load_frame(_, source, _) returned frame { source == text and plan.whole.suits(frame) }
   }
+
+  // A pin stands in for a shorter one only if the command line says that it may.
+  claim before plan_braces(frame, _, _) { frame.spares.long_pins == options.long_pins }
 
   claim if succeeds and result == 0 {
     any plan_braces(_, _, _) returned plan { is_rigid(plan.whole.assembly) }
