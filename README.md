@@ -62,10 +62,32 @@ are half a step out, and drawings to scale:
 | `-n`, `--top` | How many options to show. It's 5 by default. |
 | `--straight` | Leave out elbows. |
 | `--every-place` | Also show the same brace slid to other holes. |
+| `--long-pins` | Let a longer spare pin stand in for a shorter one. It works with `--stiffen` too. |
 | `--svg FILE` | Also draw the options to scale in that file. It may replace an earlier drawing, but never your frame. |
 
 It exits with 1 if nothing fits, and says which parts would make a one-beam brace fit, if it finds some.
 It exits with 2 for bad input, and 3 if it can't write.
+
+## When short pins run out
+With `--long-pins`, a longer spare pin may be used where a shorter one would do. It starts at the lower of
+the two layers that it joins, and its extra length points away from the board, where it needs room like
+the rest of the pin. Its line gives its length, and the layers from one end of it to the other:
+
+    $ tmp/main examples/long-pins.txt base mast --slope 3/4 --top 1 --long-pins
+    …
+      Parts: 1 beam of 7 holes, 2 pins of 3 layers
+    …
+      beam brace1: 7 holes, hole 1 at (4, 0), toward (0, 3), layer 3
+      pin base 5 to brace1 1      # A at (4, 0), layers 1 to 3
+      pin mast 4 to brace1 6, 3 layers long  # B at (0, 3), layers 2 to 4
+
+Options and planned braces are ranked as usual. Each is shown in the form with the least extra length in
+all, so it has exact pins if it can. Lists of parts and `--save` count the pins that are really used. When
+nothing fits, the advice still asks for exact pins.
+
+A long pin reaches many layers, and they take time to try. With pins of a dozen layers you'll hardly
+notice, but with pins of 1,000, a plan for thirty beams or a list of a hundred options can take a minute
+or more.
 
 ## The whole frame
 `--check` says whether the frame is stiff, and takes no other option:
@@ -109,7 +131,9 @@ beams of 1,000 holes take about 15 seconds.
 - A `beam` has one of its holes at a position, and its hole numbers go up `toward` another. It may be
   slanted along a whole-number triangle. Write `half-step holes` for a beam with a hole every half step.
 - Layer 1 lies on the board. If a brace may go behind your frame, number the frame's layers from 3.
-- A `pin` joins two holes, of beams that are listed above it.
+- A `pin` joins two holes, of beams that are listed above it. It's just long enough, unless its line gives
+  a length, as in `pin mast 4 to brace1 6, 3 layers long`. That needs no `--long-pins`. A length that's too
+  short to join the holes is refused.
 - `spare` parts are those that aren't in the frame yet. A pin of 2 layers joins neighboring layers,
   and a pin of 3 crosses one between them.
 - A beam has up to 1,000 holes, there are 1,000 layers, and positions are within 10,000 steps of 0.
@@ -128,8 +152,9 @@ These rules are checked on every run, in exact arithmetic, as each part is added
 option. It's proved that no option can get past those checks:
 - Every pin joins two holes whose positions coincide exactly, and no beam is stretched to get there.
 - Beams on the same layer never overlap: their middle lines are at least a step apart all along.
-- No hole takes two pins, and a pin goes through a beam only at a hole.
-- An option leaves your frame as it was, and adds no more of any part than you have spare.
+- No hole takes two pins, and a pin goes through a beam only at a hole. That includes its extra length.
+- An option leaves your frame as it was, and adds no more of any part than you have spare, counting each
+  pin under its real length. Without `--long-pins`, every pin that it adds is exactly long enough.
 
 These are proved of the search itself, with no check as it runs:
 - Every option joins the two beams that you named. Either one beam is pinned to both, or two beams are
@@ -155,15 +180,16 @@ plan chooses. So the rest is only tested:
 
 | What | How it's tested |
 |-|-|
-| No option is missed, each is slanted and in its best form, and no new pin or beam is threaded through another part of your frame | Against trying everything on 3,300 small random frames, with and without `--every-place` and `--straight`. Both sides use the same check for overlap, which is compared with measuring. |
+| No option is missed, each is slanted and in its best form, and no new pin or beam is threaded through another part of your frame | Against trying everything on 3,300 small random frames, and on 600 more with `--long-pins`, with and without `--every-place` and `--straight`. Both sides use the same check for overlap, which is compared with measuring. |
+| `--long-pins` doesn't change the form of a brace that exact pins can build | By listing 3,000 random frames with and without it. |
 | The angles that rank the options, and that `--top` keeps the best | On random frames and a large one, for many slopes of each lean, with ties. |
-| The printed order, build lines, notes, parts, slopes, shapes and the drawing's letters | The command runs on 600 random frames. Each option is built from its lines, and measured. |
+| The printed order, build lines, notes, parts, slopes, shapes and the drawing's letters | The command runs on 600 random frames, and on 600 more with `--long-pins`. Each option is built from its lines, and measured. |
 | Advice is given whenever more parts would allow a one-beam brace, and getting them makes it fit | Against trying everything, on those of 2,000 random frames where nothing fits, and at its limits. |
 | Every pin's letter can be read, in both drawings | On short laps in every direction, and drawings that beams of up to 1,000 holes shrink. |
 | `--svg` never replaces your frame | With the frame named or piped in, and with each run of its lines as the file to replace. |
-| The number of ways to move and the groups, and that a frame in which nothing moves is called stiff | Against a count by another method, on 1,000 random linkages, and on hinges that are in a line or nearly so. |
-| Each planned brace is the best that helps, takes away one way to move, and is in the form that `--every-place` shows, and a plan stops only when there's none | Against listing and building every option afresh for each brace, on 600 random linkages for three slopes. The forms are also compared on 4,500 frames. |
-| A saved frame is the braced one, with the right spares and its other lines as they were | By reading back 500 random ones, and on examples. |
+| The number of ways to move and the groups, and that a frame in which nothing moves is called stiff | Against a count by another method, on 1,000 random linkages with and without longer pins, and on hinges that are in a line or nearly so. |
+| Each planned brace is the best that helps, takes away one way to move, and is in the form that `--every-place` shows, and a plan stops only when there's none | Against listing and building every option afresh for each brace, on 600 random linkages for three slopes, with and without `--long-pins`. The forms are also compared on 8,500 frames. |
+| A saved frame is the braced one, with the right spares and its other lines as they were | By reading back 500 random ones with and without `--long-pins`, and on examples. |
 | `--save` refuses your work and the drawing's file | On examples, with links, with two runs at once, and with a file that appears at each point of a run. |
 | A plan's printout and drawing, and its speed | On examples, and on thirty rails that wall each other off. |
 | Reading beams and spares | On generated lines. |
