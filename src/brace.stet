@@ -100,6 +100,8 @@ pub fn attach(frame: Frame, beams: [Beam], pins: [Link]) -> Brace {
     fail OutOfStock {}
   }
 
+  // A seated pin starts at its lower layer, so one with no extra length is exact.
+  prove frame.spares.long_pins or every pin in brace.pins() { is_exact(pin, brace.assembly.beams) }
   brace
 }
 
