@@ -149,7 +149,7 @@ Options with the fewest beams and pins come first, and then those closest to you
 
 ## How sure it is
 These rules are checked on every run, in exact arithmetic, as each part is added to your frame or to an
-option. It's proved that no option can get past those checks:
+option. It's proved that whatever passes those checks keeps the rules:
 - Every pin joins two holes whose positions coincide exactly, and no beam is stretched to get there.
 - Beams on the same layer never overlap: their middle lines are at least a step apart all along.
 - No hole takes two pins, and a pin goes through a beam only at a hole. That includes its extra length.
@@ -164,19 +164,21 @@ These are proved of the search itself, with no check as it runs:
   proof takes it as given.
 
 For the whole frame:
-- It's proved that when a frame is called stiff, no beam can start to move against another. The converse,
-  the number of ways and the groups are only tested. All of them are worked out exactly.
-- Each plan is checked as a whole, and it's proved that none can get past that check. Its braces all fit
-  at once by the four rules above, and together use no more parts than you have spare.
+- It's proved that when `--check` or `--stiffen` exits with 0, no beam can start to move against another,
+  once any planned braces are added. It's only tested that a stiff frame always gets that 0, and that the
+  printed verdict, number of ways and groups are right. All of them are worked out exactly.
+- Each plan is checked as a whole on every run. It's proved that if it passes, its braces all fit at once
+  by the four rules above, and together use no more parts than you have spare.
 - On every run, the braced frame's ways to move are counted afresh, and have to be fewer by one for each
   brace.
-- It's proved that `--save` writes only by making a new file, by replacing one if it's still empty, or to
-  something that isn't a file, such as a pipe. If another program fills an existing empty file in the
-  instant that it's replaced, that can still be lost. A new file has no such gap.
+- It's proved that the code that saves a frame only makes a new file, replaces one that's still empty, or
+  writes to something that isn't a file, such as a pipe. If another program fills an empty file in the
+  instant that it's replaced, that can still be lost. On some shared folders, a new file has the same gap.
+  Nothing is proved about which files `--svg` replaces.
 
 The proofs start from the frame as it was read, and end where an option or a plan is handed over to be
-printed, drawn or saved. They don't say that any option is found, that one is slanted, or which braces a
-plan chooses. So the rest is only tested:
+printed, drawn or saved. They don't say that any option is found, that one is slanted, which braces a
+plan chooses, or which beams those join. So the rest is only tested:
 
 | What | How it's tested |
 |-|-|
