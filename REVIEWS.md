@@ -69,3 +69,80 @@ NOTES.md or README.md has each of these rules, but they could hurt a user.
    beam alone would do. The ticket asked for exact pins.
 5. **When nothing fits, an earlier drawing stays in the `--svg` file,** and nothing says so. A student who
    opens it sees braces for another frame, or for parts that are gone.
+
+## 2027-01-09, a second look (at 97eca4f)
+I looked where the review above didn't, and found no new bug. The code hasn't changed since, so its two
+bugs are still open. I didn't try them again.
+
+### What I tried
+- About 15,000 random frames of two to six beams, some slanted or with half-step holes:
+  - Without `--long-pins`, the options, the plan and `--check` print just what they did before the ticket
+    (at feffdae), as the ticket demands.
+  - The kinds and sizes of the options, and the number of ways to move, stay the same when the frame is
+    mirrored or moved far off, or its lines are shuffled. The options do when the members are swapped, too.
+  - I kept about 25,000 printed braces, elbows included, and braced those in turn. Each frame was read back,
+    and the plan that was then saved got the same verdict from `--check`.
+  - In about 40,000 drawings, the letters, the terminal's axes, and the sheet's holes and stacking agree with
+    the build lines. The brace is always within the sheet's picture.
+  - About 150,000 copies with a word or two damaged gave no panic, and no saved frame that can't be read.
+- There's no browser here, so I painted four sheets with a script of my own, with bars for the words. The
+  shapes and spacing look right. Nobody has yet reviewed the lettering in a real viewer.
+- Writes that run out of room, runs that are killed or interrupted, hard links and private files. No file
+  was left half written. Names such as `to`, `7`, `--check` and `brace1`, and names in other scripts.
+- The time for lattices of up to 840 beams, 300 loose beams, and spares of every length. None took over 8 s.
+  Two 1,000-hole members that are out of reach of 1,000-hole spares took 30 to 50 s to get "No brace fits".
+  I don't count that, since no student has such parts.
+
+### For the owner to decide
+These go on from the five above. Each follows a documented rule, but could hurt a user.
+
+6. **"No brace fits" is said when one fits a slanted beam's hole that's between grid points.** Most holes of
+   a slanted beam are, and that includes a brace that was kept. Only NOTES.md says that they're never used.
+   Here `base arm` and `--stiffen` both find nothing, and there's no advice:
+
+       beam base: 7 holes, hole 1 at (0, 0), toward (4, 0), layer 1
+       beam arm: 5 holes, hole 1 at (0, 0), toward (4, 3), layer 2
+       pin base 1 to arm 1
+       spare 1 beam of 4 holes
+       spare 4 pins of 2 layers
+       spare 4 pins of 3 layers
+
+   Yet those spares make an exact 3-4-5 triangle. With the lines below, `--check` calls the frame stiff.
+   Should it search such holes, or say that it left them out?
+
+       beam b: 4 holes, hole 1 at (5, 0), toward (2, 4), layer 3
+       pin base 6 to b 1
+       pin arm 5 to b 4
+
+7. **A plan often stops short where another slope would finish, and the printout doesn't hint at it.** I
+   tried 4,000 random bases with two or three posts. The plan left 1,540 of them loose, and one of six other
+   slopes stiffened 262 of those. In 2 of the 4,000, adding `--long-pins` spoiled a plan that had finished. This
+   frame ends up stiff with `--stiffen`, but can still move with `--stiffen --long-pins`. README.md warns
+   that a choice is never undone. Should the program try other plans, or suggest them?
+
+       beam base: 13 holes, hole 1 at (0, 0), toward (1, 0), layer 1
+       beam left: 9 holes, hole 1 at (0, 0), toward (0, 1), layer 2
+       beam mid: 9 holes, hole 1 at (4, 0), toward (4, 1), layer 2
+       beam right: 7 holes, hole 1 at (8, 0), toward (8, 1), layer 2
+       pin base 1 to left 1
+       pin base 5 to mid 1
+       pin base 9 to right 1
+       spare 2 beams of 11 holes
+       spare 1 beam of 9 holes
+       spare 1 pin of 2 layers
+       spare 6 pins of 3 layers
+
+8. **Elbows can crowd out every brace that would hold.** Take the pins of 3 layers out of examples/corner.txt,
+   and join `base` to `mast`. All five options are elbows, and each says that it won't stiffen the frame. A
+   splice that does is option 24. SPEC.md ranks by part count, but should the list point to `--straight`?
+9. **A splice may hang on two pins that are half a step apart, with no room for their spacers.** With
+   `low high --straight`, option 1 here is 10 steps long, and B and C are half a step apart across empty
+   layer 3. Elsewhere a spacer is taken to be a step wide. Should there be a least lap, or a warning?
+
+       beam low: 9 holes, hole 1 at (0, 0), toward (1, 0), layer 1
+       beam high: 9 holes, hole 1 at (0, 6), toward (1, 6), layer 1
+       spare 1 beam of 11 half-step holes
+       spare 1 beam of 12 half-step holes
+       spare 1 pin of 2 layers
+       spare 2 pins of 3 layers
+       spare 1 pin of 4 layers
