@@ -190,6 +190,23 @@ test "no file that holds any of the frame is lost, however the frame is passed" 
   })
 }
 
+test "--svg refuses a logo or a web page" with scenarios {
+  logo = """
+    <svg xmlns='http://www.w3.org/2000/svg' width='920' height='620'>
+    <circle cx='50' cy='50' r='40'/>
+    </svg>
+
+    """
+
+  work = each(logo[..], "<!doctype html>\n<title>My robot</title>\n")
+  with_tool(() => {
+    write_file("logo.svg", work)
+    expect run_command("corner base mast --top 1 --svg logo.svg")
+      == refusal("--svg won't replace logo.svg, which isn't a drawing")
+    expect read_file("logo.svg") == work
+  })
+}
+
 test "--svg replaces an empty file or an earlier drawing" with scenarios {
   earlier = each("", "<?xml version='1.0'?>\n<svg/>")
   with_tool(() => {
