@@ -16,7 +16,7 @@ import ./plan { plan_braces }
 import ./report { motion_text, option_text, plan_text }
 import ./rewrite { braced_text }
 import ./search { Option, Request, find_options }
-import ./sheet { plan_sheet, sheet }
+import ./sheet { plan_sheet, sheet, signature }
 import ./sketch { legend }
 import ./slope { Slope, parse_slope }
 
@@ -140,8 +140,28 @@ fn holds_other_work(path: Path) -> Bool {
   stat.kind is :file and io.open(path).read_exact(0, 1) is some(start) and start[0] != '<'
 }
 
+// A line ends with LF, CR LF or the file.
+spec fn is_empty_or_a_drawing(contents: [u8]) -> Bool {
+  contents.is_empty()
+    or contents == signature.bytes
+    or ["\n", "\r\n"].any(ending => contents.starts_with(signature + ending))
+}
+
 // A frame that's piped in could have come from any file, so comparing names wouldn't protect it.
 fn save_sheet(out: cli.File, svg: Str) {
+  // A file with something in it is replaced only if its first line is a drawing's.
+  claim never uses files except [files.read, io.save_or_print]
+  claim io.save_or_print.calls.size <= 1
+  claim before io.save_or_print(path, _) {
+    any io.stat(asked) returned found {
+      path == asked and every contents: List<u8> {
+        if found?.kind is some(:file) and io.holds(asked.display(), contents) {
+          is_empty_or_a_drawing(contents)
+        }
+      }
+    }
+  }
+
   {
     if holds_other_work(out.path()) {
       fail Failure.bad_input("--svg won't replace {out.text()}, which isn't a drawing")
@@ -269,8 +289,6 @@ fn check(file: cli.FileOrDash) -> u8 {
 }
 
 fn stiffen(options: Options) -> u8 {
-  claim never uses files except [files.read, save_sheet, save_frame]
-
   // What's printed and saved is a plan for the frame that was read, with its own spares.
   claim before plan_text(frame, plan, _) { load_frame returned frame and plan.whole.suits(frame) }
   claim before braced_text(text, plan) {
@@ -307,6 +325,9 @@ fn run(options: Options) -> u8 {
   claim before join(first, second, _) { options.first == first and options.second == second }
   claim never uses option_text except [join]
   claim never uses sheet except [join]
+
+  // These two have the rules for what may be replaced.
+  claim never uses files except [files.read, save_sheet, save_frame]
 
   match options.job() {
     :join(first, second) => join(first, second, options)

@@ -207,6 +207,36 @@ test "--svg refuses a logo or a web page" with scenarios {
   })
 }
 
+const drawn_by = "<!-- Drawn by braces, which may replace this file. -->"
+
+test "--svg replaces a file only if it's empty or its first line is just a drawing's"
+    with scenarios {
+  command = each("corner base mast --top 1", "corner --stiffen")
+  with_tool(() => {
+    expect run_command("{command} --svg new.svg").exit_code == 0
+    drawing = read_file("new.svg") else panic("it wasn't drawn")
+
+    // The line is cut short, added to or changed at each of its bytes.
+    for at in 0..=drawn_by.size + 1 {
+      (before, after) = ("{drawn_by}\n<svg/>"[..at], "{drawn_by}\n<svg/>"[at..])
+      var works: List<Text> = [before]
+      for slip in ["", "x", " ", "\n", "\r", "\r\n", "\u{feff}"] {
+        works.extend([before + slip, before + slip + after, before + slip + after[1..]])
+      }
+
+      for work in Set.of(works) {
+        write_file("work", work)
+        may_go = work.is_empty() or work.replace("\r\n", "\n").cut('\n').0 == drawn_by
+        expect (work, run_command("{command} --svg work").exit_code)
+          == (work, if may_go { 0 } else { 2 })
+        expect read_file("work") == if may_go { drawing } else { work }
+      }
+    }
+
+    expect drawing.starts_with("{drawn_by}\n<svg ")
+  })
+}
+
 test "--svg replaces an empty file or an earlier drawing" with scenarios {
   earlier = each("", "<?xml version='1.0'?>\n<svg/>")
   with_tool(() => {

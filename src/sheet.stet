@@ -11,6 +11,9 @@ import ./search { Option, Request }
 import ./slope { Slope }
 import ./view { Place, Window, ends_of, lettered_places, place_of, window_around }
 
+// The first line of every drawing, which sets it apart from a student's own files.
+pub const signature = "<!-- Drawn by braces, which may replace this file. -->"
+
 // These are in pixels.
 const sheet_width = 920
 const padding = 24
