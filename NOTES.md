@@ -11,7 +11,8 @@ None.
 5. An option never uses more parts than I own. A pin counts under its real length.
 6. An option joins the two members that I named, and leaves my frame as it was.
 7. Options with fewer parts come first, and then those closest to my slope.
-8. A drawing is never saved over my frame.
+8. `--svg` never changes a file that has something in it, unless its first line is a drawing's. So a
+   drawing is never saved over my frame.
 9. A frame is called stiff exactly when no beam can start to move against another, and each planned
    brace takes away one way to move.
 10. A plan's braces all fit at once, and together use no more parts than I own.
@@ -51,7 +52,8 @@ None.
 - A drawing shows the frame up to 4 steps around the brace, and shrinks if that's over 22 steps across.
 - Every pin of a brace has its letter in both drawings. One that would hide another moves to the next
   character in the terminal, and to one side on the sheet, with a line to its pin.
-- `--svg` replaces a file only if it's empty or begins with `<`, as a drawing does. Otherwise it exits with 2.
+- For `--svg`, a file's first line ends with LF, CR LF or the file. Anything else on it, even a space or a
+  byte-order mark, means that it isn't a drawing.
 - A plan's ties go to the earlier first member, the earlier second member, the lower hole of the first,
   and then of the second. A brace is never pinned to an earlier brace of the same plan.
 - `Parts in all:` lists beams before pins, each in order of first use.

@@ -63,10 +63,19 @@ are half a step out, and drawings to scale:
 | `--straight` | Leave out elbows. |
 | `--every-place` | Also show the same brace slid to other holes. |
 | `--long-pins` | Let a longer spare pin stand in for a shorter one. It works with `--stiffen` too. |
-| `--svg FILE` | Also draw the options to scale in that file. It may replace an earlier drawing, but never your frame. |
+| `--svg FILE` | Also draw the options to scale in that file. It may replace an earlier drawing, as below. |
 
 It exits with 1 if nothing fits, and says which parts would make a one-beam brace fit, if it finds some.
 It exits with 2 for bad input, and 3 if it can't write.
+
+Every drawing begins with this line:
+
+    <!-- Drawn by braces, which may replace this file. -->
+
+`--svg` replaces a file only if it's empty or has exactly that first line. It leaves any other untouched,
+and exits with 2. So an older drawing, from before they had the line, is refused. **A drawing that you've
+edited is replaced if it still has the line,** so take the line out to keep your work. You can also draw
+to a pipe or a device.
 
 ## When short pins run out
 With `--long-pins`, a longer spare pin may be used where a shorter one would do. It starts at the lower of
@@ -174,7 +183,10 @@ For the whole frame:
 - It's proved that the code that saves a frame only makes a new file, replaces one that's still empty, or
   writes to something that isn't a file, such as a pipe. If another program fills an empty file in the
   instant that it's replaced, that can still be lost. On some shared folders, a new file has the same gap.
-  Nothing is proved about which files `--svg` replaces.
+
+It's proved that `--svg` writes to a file only after finding that it's missing, is empty, has a drawing's
+first line, or is something other than a file. It looks once the search is over, just before it writes.
+What another program puts in the file while the drawing is being written can still be lost.
 
 The proofs start from the frame as it was read, and end where an option or a plan is handed over to be
 printed, drawn or saved. They don't say that any option is found, that one is slanted, which braces a
@@ -188,7 +200,7 @@ plan chooses, or which beams those join. So the rest is only tested:
 | The printed order, build lines, notes, parts, slopes, shapes and the drawing's letters | The command runs on 600 random frames, and on 600 more with `--long-pins`. Each option is built from its lines, and measured. |
 | Advice is given whenever more parts would allow a one-beam brace, and getting them makes it fit | Against trying everything, on those of 2,000 random frames where nothing fits, and at its limits. |
 | Every pin's letter can be read, in both drawings | On short laps in every direction, and drawings that beams of up to 1,000 holes shrink. |
-| `--svg` never replaces your frame | With the frame named or piped in, and with each run of its lines as the file to replace. |
+| That each drawing has its first line, that a file with that line is replaced, and that `--svg` never replaces your frame | With that line cut short, added to or changed at each byte. With the frame named or piped in, and with each run of its lines as the file to replace. |
 | The number of ways to move and the groups, and that a frame in which nothing moves is called stiff | Against a count by another method, on 1,000 random linkages with and without longer pins, and on hinges that are in a line or nearly so. |
 | Each planned brace is the best that helps, takes away one way to move, and is in the form that `--every-place` shows, and a plan stops only when there's none | Against listing and building every option afresh for each brace, on 600 random linkages for three slopes, with and without `--long-pins`. The forms are also compared on 8,500 frames. |
 | A saved frame is the braced one, with the right spares and its other lines as they were | By reading back 500 random ones with and without `--long-pins`, and on examples. |

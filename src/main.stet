@@ -134,10 +134,15 @@ fn print(text: Str) {
   io.write_stdout(text) catch e { fail Failure.write_failed("the output is incomplete: {e}") }
 }
 
-// Whether it's a file with something in it that isn't markup. No frame begins with "<".
+// Whether it's a file with something in it that isn't a drawing. Only its start has to be read.
 fn holds_other_work(path: Path) -> Bool {
-  stat = io.stat(path) else return false
-  stat.kind is :file and io.open(path).read_exact(0, 1) is some(start) and start[0] != '<'
+  if io.stat(path)?.kind is not some(:file) { return false }
+
+  var input = io.reader(path)
+  _ = input.fill(signature.size + "\r\n".size)
+  start = input.buffered()
+  rest = start.strip_prefix(signature) else return not start.is_empty()
+  not (rest.is_empty() or rest.starts_with("\n") or rest.starts_with("\r\n"))
 }
 
 // A line ends with LF, CR LF or the file.

@@ -147,7 +147,7 @@ test "--svg saves a sheet as well, but never over the frame" with scenarios {
   with_tool(() => {
     expect run_command("corner base mast --svg out.svg") == run_command("corner base mast")
     expect read_file("out.svg") is some(svg)
-      and svg.starts_with("<svg")
+      and svg.starts_with("{drawn_by}\n<svg")
       and svg.count("Option ") == 5
 
     expect run_command("bare base mast --svg empty.svg").exit_code == 1
@@ -238,7 +238,7 @@ test "--svg replaces a file only if it's empty or its first line is just a drawi
 }
 
 test "--svg replaces an empty file or an earlier drawing" with scenarios {
-  earlier = each("", "<?xml version='1.0'?>\n<svg/>")
+  earlier = each("", "{drawn_by}\n<svg xmlns='http://www.w3.org/2000/svg'/>\n")
   with_tool(() => {
     write_file("out.svg", earlier)
     for top in [3, 1] {

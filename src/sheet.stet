@@ -192,7 +192,7 @@ fn Sheet.svg(self) -> Text {
 
     """
 
-  svg.xml()
+  "{signature}\n{svg.xml()}"
 }
 
 pub fn sheet(frame: Frame, request: Request, options: [Option]) -> Text {

@@ -29,6 +29,16 @@ code=0
 [ "$code" = 2 ]
 cmp frame kept
 
+# A drawing still goes to a device, a pipe, or the file that standard output was sent to.
+"$PROGRAM" frame base mast --svg /dev/null > out
+mkfifo pipe
+timeout 30 cat pipe > piped &
+"$PROGRAM" frame base mast --svg pipe > out
+wait
+"$PROGRAM" frame base mast --svg /dev/stdout > both
+cat piped out | cmp - both
+[ "$(head -n 1 piped)" = '<!-- Drawn by braces, which may replace this file. -->' ]
+
 # With no spares, it exits with 1.
 code=0
 grep -v spare frame | "$PROGRAM" - base mast > third || code=$?
