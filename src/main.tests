@@ -1105,3 +1105,141 @@ test "a stand-in's extra length needs room, and may stick out above the last lay
     expect run_command("- low high --long-pins", input: "{frame}\n{lid}").exit_code == 1
   })
 }
+
+test "--stiffen says that it didn't try an upright brace" with scenarios {
+  frame = """
+    beam base: 5 holes, hole 1 at (0, 0), toward (4, 0), layer 1
+    beam arm: 6 holes, hole 1 at (0, 0), toward (4, 3), layer 2
+    pin base 1 to arm 1
+    spare 1 beam of 4 holes
+    spare 4 pins of 2 layers
+    spare 4 pins of 3 layers
+    """
+
+  expected = """
+    The frame can move in 1 way.
+      Group 1: base
+      Group 2: arm
+    No brace that would stiffen it was found with the parts that are left.
+    Not tried: level or upright braces, and holes between grid points.
+
+    """
+
+  with_tool(() => {
+    expect run_command("- --stiffen", input: frame)
+      == CommandResult { exit_code: 1, stdout: expected }
+  })
+}
+
+test "a search says that it didn't try holes between grid points" with scenarios {
+  frame = """
+    beam base: 7 holes, hole 1 at (0, 0), toward (4, 0), layer 1
+    beam arm: 5 holes, hole 1 at (0, 0), toward (4, 3), layer 2
+    pin base 1 to arm 1
+    spare 1 beam of 4 holes
+    spare 4 pins of 2 layers
+    spare 4 pins of 3 layers
+    """
+
+  expected = """
+    No brace was found between base and arm with your spare parts.
+    Not tried: level or upright braces, and holes between grid points.
+
+    """
+
+  with_tool(() => {
+    expect run_command("- base arm", input: frame)
+      == CommandResult { exit_code: 1, stdout: expected }
+  })
+}
+
+test "a plan that stops short says how to get further" with scenarios {
+  frame = """
+    beam base: 7 holes, hole 1 at (0, 0), toward (1, 0), layer 1
+    beam top: 5 holes, hole 1 at (6, 4), toward (6, 5), layer 2
+    spare 4 beams of 11 holes
+    spare 6 pins of 2 layers
+    spare 6 pins of 3 layers
+    """
+
+  expected = """
+    The frame can move in 3 ways.
+      Group 1: base
+      Group 2: top
+
+    o is a hole, * a pin of the frame, █ the brace, and A to D its pins.
+
+    Brace 1: base to top, one beam, 3 parts
+      Slope: 53.1° rising from end to end, 8.1° off
+      Shape: a 6-8-10 triangle
+      Parts: 1 beam of 11 holes, 1 pin of 3 layers, 1 pin of 2 layers
+
+      8  ·   ·   ·   ·   ·   ·  ▄B
+                               ██│
+      7  ·   ·   ·   ·   ·   ▄█▀ o
+                            ██   │
+      6  ·   ·   ·   ·   ·▄█▀·   o
+                         ██      │
+      5  ·   ·   ·   · ▄█▀   ·   o
+                      ██         │
+      4  ·   ·   ·  ▄█▀  ·   ·   o
+                   ██
+      3  ·   ·   ▄█▀ ·   ·   ·   ·
+                ██
+      2  ·   ·▄█▀·   ·   ·   ·   ·
+             ██
+      1  · ▄█▀   ·   ·   ·   ·   ·
+          ██
+      0  A▀──o───o───o───o───o───o
+         0   1   2   3   4   5   6
+
+      beam brace1: 11 holes, hole 1 at (0, 0), toward (6, 8), layer 3
+      pin base 1 to brace1 1      # A at (0, 0), layers 1 to 3
+      pin top 5 to brace1 11      # B at (6, 8), layers 2 to 3
+
+    Brace 2: base to top, one beam, 3 parts
+      Slope: 53.1° rising from end to end, 8.1° off
+      Shape: a 3-4-5 triangle
+      Parts: 1 beam of 11 holes, 1 pin of 3 layers, 1 pin of 2 layers
+
+      8  ·   ·   ·   ·   ·   ·   *   ·   ·  ▄█
+                               //│         ██
+      7  ·   ·   ·   ·   ·   ·/o o   ·   ▄█▀ ·
+                            o/   │      ██
+      6  ·   ·   ·   ·   ·// ·   o   ·▄█▀·   ·
+                         /o      │   ██
+      5  ·   ·   ·   · o/·   ·   o ▄█▀   ·   ·
+                      /          │██
+      4  ·   ·   ·   o   ·   ·  ▄B▀  ·   ·   ·
+                    /          ██
+      3  ·   ·   ·/o ·   ·   ▄█▀ ·   ·   ·   ·
+                o/          ██
+      2  ·   · //·   ·   ·▄█▀·   ·   ·   ·   ·
+             /o          ██
+      1  · o/·   ·   · ▄█▀   ·   ·   ·   ·   ·
+          //          ██
+      0  *───o───o───A▀──o───o───o   ·   ·   ·
+         0   1   2   3   4   5   6   7   8   9
+
+      beam brace2: 11 holes, hole 1 at (3, 0), toward (6, 4), layer 3
+      pin base 4 to brace2 1      # A at (3, 0), layers 1 to 3
+      pin top 1 to brace2 6       # B at (6, 4), layers 2 to 3
+
+    Parts in all: 2 beams of 11 holes, 2 pins of 3 layers, 2 pins of 2 layers
+    The frame can move in 1 way.
+      Group 1: base
+      Group 2: top
+      Group 3: brace1
+      Group 4: brace2
+    No brace that would stiffen it was found with the parts that are left.
+    Not tried: level or upright braces, and holes between grid points.
+    Another --slope, or --save and then --stiffen on that file, may get further.
+
+    """
+
+  with_tool(() => {
+    expect run_command("- --stiffen --save half", input: frame)
+      == CommandResult { exit_code: 1, stdout: expected }
+    expect run_command("half --stiffen").exit_code == 0
+  })
+}
