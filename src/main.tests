@@ -1,9 +1,11 @@
 // These tests run the real main on a simulated machine.
 import sim
 import server/scenarios { CommandResult, check_concurrent, read_file, run_command, write_file }
+import ./brace { Brace }
 import ./helpers { corner }
 import ./printout { build_each }
-import ./samples { Layout, Sample, short_of_pins }
+import ./samples { Layout, Sample, linkage, short_of_pins }
+import ./search_model { unrestricted_singles }
 
 const stocked = """
   {corner}
@@ -1241,5 +1243,59 @@ test "a plan that stops short says how to get further" with scenarios {
     expect run_command("- --stiffen --save half", input: frame)
       == CommandResult { exit_code: 1, stdout: expected }
     expect run_command("half --stiffen").exit_code == 0
+  })
+}
+
+// The words for the brace, if it's of a kind that the search leaves out.
+fn left_out_as(brace: Brace) -> Str? {
+  [some(from), some(to)] =
+    brace.pins().map(pin => pin.shaft.spot().point()) else return "holes between grid points"
+  if from.x == to.x or from.y == to.y { "level or upright braces" } else { none }
+}
+
+test "if nothing is found where a beam would fit, the printout says that its kind wasn't tried"
+    with scenarios {
+  set_time_limit(120s)
+  with_tool(() => {
+    var kinds = Set<Text>()
+    for seed in 0..2000 {
+      sample = Sample(:scattered, seed)
+      members = "{sample.frame.names[sample.start]} {sample.frame.names[sample.end]}"
+      outcome = run_command("- {members}", input: sample.text)
+      if outcome.exit_code == 0 { continue }
+
+      untried = outcome.stdout.cut_text("\nNot tried: ").1 else ""
+      for brace in unrestricted_singles(sample.frame, sample.start, sample.end) {
+        kind = left_out_as(brace) else panic("a brace was missed in {sample.text}")
+        sample.check(untried.contains(kind), "to hear that it didn't try {kind}")
+        kinds.add(kind)
+      }
+    }
+
+    expect kinds.size == 2
+  })
+}
+
+test "an unfinished plan says what it didn't try, and offers another run whenever one would help"
+    with scenarios {
+  set_time_limit(120s)
+  with_tool(() => {
+    var helped = 0
+    for seed in 0..300 {
+      text = linkage(seed)
+      outcome = run_command("- --stiffen --save {seed}.txt", input: text)
+      is_offered = outcome.stdout.ends_with("may get further.\n")
+      expect outcome.stdout.contains("\nNot tried: ") == (outcome.exit_code == 1)
+      expect is_offered == (outcome.exit_code == 1 and outcome.stdout.contains("\nBrace 1: "))
+
+      braces = outcome.stdout.count("\nBrace ")
+      if run_command("{seed}.txt --stiffen").stdout.contains("\nBrace ")
+          or run_command("- --stiffen -s +10deg", input: text).stdout.count("\nBrace ") > braces {
+        expect is_offered
+        helped += 1
+      }
+    }
+
+    expect helped > 0
   })
 }

@@ -71,6 +71,26 @@ pub fn singles(frame: Frame, a: End, b: End) -> List<Brace> {
   })
 }
 
+// Every one-beam brace from a hole on the grid to any hole of the other member. That includes those
+// that the search leaves out.
+pub fn unrestricted_singles(frame: Frame, start: Size, end: Size) -> List<Brace> {
+  member = frame.assembly.beams[end]
+  var braces = List<Brace>()
+  for a in ends_of(frame, start) {
+    for number in 1..=member.size.holes {
+      spot = member.spot(number)
+      shift = Shift { run: spot.x - a.point.x * spot.per, rise: spot.y - a.point.y * spot.per }
+      for beam in beams_through(frame, a.point, a.point.moved(shift) else panic("it's close by")) {
+        near = Hole { beam: 4, number: beam.origin_hole }
+        far = Hole { beam: 4, number: beam.hole_at(spot) else continue }
+        braces.append(build(frame, [beam], [(a.hole, near), (Hole { beam: end, number }, far)]))
+      }
+    }
+  }
+
+  braces
+}
+
 fn join(
   frame: Frame,
   a: End,
