@@ -43,11 +43,11 @@ None.
   the splice with the widest-set pins, the shortest pins in all, the lowest layers (the first beam's
   before the second's), the shortest beams in all, and the shortest pin at A, then at B, and so on. A
   brace that could slide along the members is shown where its form is best.
-- When nothing fits, the advice is for a one-beam brace of up to 40 steps, with pins of up to 6 layers.
+- When no brace is found, the advice is for a one-beam brace of up to 40 steps, with pins of up to 6 layers.
   It names only pins if those are enough, and a beam with half-step holes only if no plain one will do.
   It's for the closest slope and the shortest pins, so it isn't always the least to get. It's the same
   with `--long-pins`, so it may ask for a pin that a spare one could stand in for.
-- When nothing fits, or a plan has no braces, no SVG file is written, and an earlier one stays.
+- When no brace is found, or a plan has no braces, no SVG file is written, and an earlier one stays.
 - A search has no time limit. If the members are walled off on every layer, it tries every two-beam brace.
 - A drawing shows the frame up to 4 steps around the brace, and shrinks if that's over 22 steps across.
 - Every pin of a brace has its letter in both drawings. One that would hide another moves to the next

@@ -65,8 +65,10 @@ are half a step out, and drawings to scale:
 | `--long-pins` | Let a longer spare pin stand in for a shorter one. It works with `--stiffen` too. |
 | `--svg FILE` | Also draw the options to scale in that file. It may replace an earlier drawing, as below. |
 
-It exits with 1 if nothing fits, and says which parts would make a one-beam brace fit, if it finds some.
-It exits with 2 for bad input, and 3 if it can't write.
+It exits with 1 if it finds no brace, and says which parts would make a one-beam brace fit, if it finds
+some. It also says what it never tries: level or upright braces, and holes between grid points, which most
+holes of a slanted beam are. One of those may still fit. It exits with 2 for bad input, and 3 if it can't
+write.
 
 Every drawing begins with this line:
 
@@ -92,7 +94,7 @@ the rest of the pin. Its line gives its length, and the layers from one end of i
 
 Options and planned braces are ranked as usual. Each is shown in the form with the least extra length in
 all, so it has exact pins if it can. Lists of parts and `--save` count the pins that are really used. When
-nothing fits, the advice still asks for exact pins.
+none is found, the advice still asks for exact pins.
 
 A long pin reaches many layers, and they take time to try. With pins of a dozen layers you'll hardly
 notice, but with pins of 1,000, a plan for thirty beams or a list of a hundred options can take a minute
@@ -112,7 +114,7 @@ together. Beams don't bend, the board holds nothing, and a pin is a hinge for ev
 in, even one that it passes through. So three hinges in a straight line give, and a loose beam adds three
 ways. Beams that can't start to move against each other form a group.
 
-`--stiffen` says the same, and then adds braces one at a time, until there's none that fits and helps:
+`--stiffen` says the same, and then adds braces one at a time, until it finds none that fits and helps:
 
     $ tmp/main examples/posts.txt --stiffen --save tmp/braced.txt
     …
@@ -126,7 +128,9 @@ ways. Beams that can't start to move against each other form a group.
 Each brace is one beam or a splice between two beams of your file. It's the best that takes away a way to
 move, by fewest parts, then closest slope, then greatest length. **A choice is never undone,** so an early
 brace may take the room or the parts that a later one needed, and another plan might finish where this
-one can't. Another `--slope` gives another plan.
+one can't. Another `--slope` gives another plan. `--stiffen` on the saved frame may get further too, since
+it can then pin braces to the earlier ones. A plan that stops short says what it didn't try, and suggests
+both of those if it has a brace.
 
 `--svg` draws the plan's braces. `--save FILE` writes your frame's text with the braces added and the
 spares' counts lowered, finished or not. It refuses a file that has anything in it, and the drawing's file.
@@ -198,7 +202,8 @@ plan chooses, or which beams those join. So the rest is only tested:
 | `--long-pins` doesn't change the form of a brace that exact pins can build | By listing 3,000 random frames with and without it. |
 | The angles that rank the options, and that `--top` keeps the best | On random frames and a large one, for many slopes of each lean, with ties. |
 | The printed order, build lines, notes, parts, slopes, shapes and the drawing's letters | The command runs on 600 random frames, and on 600 more with `--long-pins`. Each option is built from its lines, and measured. |
-| Advice is given whenever more parts would allow a one-beam brace, and getting them makes it fit | Against trying everything, on those of 2,000 random frames where nothing fits, and at its limits. |
+| Advice is given whenever more parts would allow a one-beam brace, and getting them makes it fit | Against trying everything, on those of 2,000 random frames where no brace is found, and at its limits. |
+| When it gives up, it says what it didn't try | Against one-beam braces of any slope, with one end on or off the grid, on 2,000 random frames. Against a second run, for 300 plans. |
 | Every pin's letter can be read, in both drawings | On short laps in every direction, and drawings that beams of up to 1,000 holes shrink. |
 | That each drawing has its first line, that a file with that line is replaced, and that `--svg` never replaces your frame | With that line cut short, added to or changed at each byte. With the frame named or piped in, and with each run of its lines as the file to replace. |
 | The number of ways to move and the groups, and that a frame in which nothing moves is called stiff | Against a count by another method, on 1,000 random linkages with and without longer pins, and on hinges that are in a line or nearly so. |

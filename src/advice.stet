@@ -1,4 +1,4 @@
-// When nothing fits, looks for a few more parts that would allow a one-beam brace.
+// When no brace is found, looks for a few more parts that would allow a one-beam brace.
 
 import ./frame { Frame }
 import ./grid { halves_per_step }

@@ -13,7 +13,7 @@ import ./frame { BadLine, Frame, read_frame }
 import ./motion { Motions, is_rigid }
 import ./parts { describe }
 import ./plan { plan_braces }
-import ./report { motion_text, option_text, plan_text }
+import ./report { motion_text, not_tried, option_text, plan_text }
 import ./rewrite { braced_text }
 import ./search { Option, Request, find_options }
 import ./sheet { plan_sheet, sheet, signature }
@@ -51,7 +51,7 @@ type Top = Int where it >= 1
 const default_slope = "45deg"
 const default_top = 5
 
-const exit_nothing_fits: u8 = 1
+const exit_none_found: u8 = 1
 const exit_can_move: u8 = 1
 
 type Failure = bad_input(Text) | write_failed(Text)
@@ -258,12 +258,13 @@ fn join(first: Str, second: Str, options: Options) -> u8 {
   request = request_for(frame, first, second, options)
   found = find_options(frame, request)
   if found.is_empty() {
-    print("No brace fits between {first} and {second} with your spare parts.\n")
+    print("No brace was found between {first} and {second} with your spare parts.\n")
     if parts_to_get(frame, request) is some(parts) {
       print("One would fit if you also had {describe(parts)}.\n")
     }
 
-    return exit_nothing_fits
+    print(not_tried)
+    return exit_none_found
   }
 
   if options.svg is some(out) { save_sheet(out, sheet(frame, request, found)) }

@@ -125,8 +125,9 @@ test "exits with 1 if nothing fits, and says what would help" with scenarios {
   with_tool(() => {
     expect run_command("bare base mast") == CommandResult {
       exit_code: 1,
-      stdout: "No brace fits between base and mast with your spare parts.\n"
-        + "One would fit if you also had 1 beam of 11 holes, 1 pin of 3 layers, 1 pin of 2 layers.\n",
+      stdout: "No brace was found between base and mast with your spare parts.\n"
+        + "One would fit if you also had 1 beam of 11 holes, 1 pin of 3 layers, 1 pin of 2 layers.\n"
+        + "Not tried: level or upright braces, and holes between grid points.\n",
     }
   })
 }
@@ -528,7 +529,9 @@ test "--stiffen says what still moves when the parts run out" with scenarios {
       Group 2: high, flag, brace1
       Group 3: left
       Group 4: right
-    No brace that would stiffen it fits with the parts that are left.
+    No brace that would stiffen it was found with the parts that are left.
+    Not tried: level or upright braces, and holes between grid points.
+    Another --slope, or --save and then --stiffen on that file, may get further.
 
     """
 
@@ -600,7 +603,8 @@ test "--stiffen says just once what moves, if no brace fits" with scenarios {
     expect run_command("bare --stiffen") == CommandResult {
       exit_code: 1,
       stdout: run_command("bare --check").stdout
-        + "No brace that would stiffen it fits with the parts that are left.\n",
+        + "No brace that would stiffen it was found with the parts that are left.\n"
+        + "Not tried: level or upright braces, and holes between grid points.\n",
     }
   })
 }
@@ -665,8 +669,9 @@ test "--save writes the braced frame, to a new file or an empty one" with scenar
     expect run_command("braced.txt --check").exit_code == 0
     expect run_command("braced.txt base right") == CommandResult {
       exit_code: 1,
-      stdout: "No brace fits between base and right with your spare parts.\n"
-        + "One would fit if you also had 1 beam of 11 holes, 1 pin of 3 layers.\n",
+      stdout: "No brace was found between base and right with your spare parts.\n"
+        + "One would fit if you also had 1 beam of 11 holes, 1 pin of 3 layers.\n"
+        + "Not tried: level or upright braces, and holes between grid points.\n",
     }
   })
 }
@@ -813,8 +818,9 @@ test "a frame may give a pin's exact length, and nothing stands in without --lon
     """
 
   expected = """
-    No brace fits between base and mast with your spare parts.
+    No brace was found between base and mast with your spare parts.
     One would fit if you also had 1 pin of 2 layers.
+    Not tried: level or upright braces, and holes between grid points.
 
     """
 

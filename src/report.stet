@@ -13,6 +13,9 @@ import ./sketch { legend, sketch }
 import ./slope { Slope, degrees_text }
 import ./view { pin_letter }
 
+// This follows any report that no brace was found, since one of these may still fit.
+pub const not_tried = "Not tried: level or upright braces, and holes between grid points.\n"
+
 table kind_text(kind: Kind) -> Str {
   :single => "one beam"
   :elbow  => "two beams with an elbow"
@@ -121,7 +124,10 @@ pub fn plan_text(frame: Frame, plan: Plan, wanted: Slope) -> Text {
   }
 
   if not plan.motions.is_stiff() {
-    text.add("No brace that would stiffen it fits with the parts that are left.\n")
+    text.add("No brace that would stiffen it was found with the parts that are left.\n{not_tried}")
+    if not plan.steps.is_empty() {
+      text.add("Another --slope, or --save and then --stiffen on that file, may get further.\n")
+    }
   }
 
   text
