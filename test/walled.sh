@@ -1,0 +1,42 @@
+#!/bin/sh
+# Members that are walled off get their answer within seconds, however many layers --long-pins reaches.
+set -eu
+
+# Takes the members' layer, the spare beams' size, and then the lengths of the spare pins.
+members() {
+  echo "beam low: 35 holes, hole 1 at (0, 0), toward (1, 0), layer $1"
+  echo "beam high: 35 holes, hole 1 at (0, 12), toward (1, 12), layer $1"
+  echo "spare 2 beams of $2"
+  shift 2
+  for length in "$@"; do echo "spare 1 pin of $length layers"; done
+}
+
+# Takes its y, and its first and last layers.
+wall() {
+  for layer in $(seq "$2" "$3"); do
+    echo "beam wall$1_$layer: 95 holes, hole 1 at (-30, $1), toward (1, $1), layer $layer"
+  done
+}
+
+# Takes the exit code, and then the arguments that follow the frame.
+expect_soon() {
+  expected=$1
+  shift
+  code=0
+  timeout 5 "$PROGRAM" frame "$@" --long-pins > out || code=$?
+  if [ "$code" != "$expected" ]; then
+    echo "exit $code, where 124 is a timeout, with $* on"
+    cat frame
+    exit 1
+  fi
+}
+
+{ members 1 '69 half-step holes' 3 4 6 8 10 12; wall 6 1 12; } > frame
+expect_soon 1 low high
+cmp out - <<'END'
+No brace was found between low and high with your spare parts.
+Not tried: level or upright braces, and holes between grid points.
+END
+
+{ members 1 '69 half-step holes' 3 4 5 6; wall 6 1 6; } > frame
+expect_soon 1 low high
