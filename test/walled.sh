@@ -40,3 +40,21 @@ END
 
 { members 1 '69 half-step holes' 3 4 5 6; wall 6 1 6; } > frame
 expect_soon 1 low high
+
+# Whatever stops the braces, each kind of search is soon done. The last layout has one way through.
+for size in '35 holes' '69 half-step holes' '200 holes'; do
+  for pins in '3 4 6 8 10 12' '2 3 4 5 6 7 8 9 10 11 12' '12 12 12 12'; do
+    for layout in between amid behind gap; do
+      found=1
+      case $layout in
+        between) members 1 "$size" $pins; wall 1 1 12 ;;
+        amid) members 12 "$size" $pins; wall 6 1 23 ;;
+        behind) members 1 "$size" $pins; wall -1 1 12; wall 13 1 12 ;;
+        gap) members 1 "$size" $pins; wall 6 1 11; found=0 ;;
+      esac > frame
+
+      for flag in '' --straight --every-place; do expect_soon $found low high --top 20 $flag; done
+      expect_soon 1 --stiffen
+    done
+  done
+done
