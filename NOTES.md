@@ -48,7 +48,7 @@ None.
   It's for the closest slope and the shortest pins, so it isn't always the least to get. It's the same
   with `--long-pins`, so it may ask for a pin that a spare one could stand in for.
 - When no brace is found, or a plan has no braces, no SVG file is written, and an earlier one stays.
-- A search has no time limit. If the members are walled off on every layer, it tries every two-beam brace.
+- A search has no time limit.
 - A drawing shows the frame up to 4 steps around the brace, and shrinks if that's over 22 steps across.
 - Every pin of a brace has its letter in both drawings. One that would hide another moves to the next
   character in the terminal, and to one side on the sheet, with a line to its pin.

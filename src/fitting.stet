@@ -17,7 +17,7 @@ pub data Anchor { hole: Hole, point: Point, layer: Layer, along: Shift }
 // each of its joints, which are in order of their distance.
 pub data Leg { anchor: Anchor, line: Line, joints: List<Offset> } where joints.size > 0
 
-fn Leg.reach(self) -> Offset { @joints[@joints.size - 1] }
+pub fn Leg.reach(self) -> Offset { @joints[@joints.size - 1] }
 
 fn Leg.anchor_shaft(self, layer: Layer, length: PinLength) -> Shaft {
   Shaft.between(@line, 0, @anchor.layer, layer).with_length(length)

@@ -41,6 +41,11 @@ pub fn layers_for_one(start: Layer, end: Layer, spares: Stock) -> List<(Layer, P
 // The layers of a brace's two beams, and the pins that it takes there.
 pub data Layering { first: Layer, second: Layer, pins: Pins }
 
+// The least extra length comes first, then shorter pins, and then lower layers.
+pub fn Layering.rank(self) -> (Int, Int, Layer, Layer) {
+  (@pins.extra, @pins.length(), @first, @second)
+}
+
 // The same for two beams, which are pinned to a member each, and `joints` times to each other.
 pub fn layers_for_two(start: Layer, end: Layer, joints: Size, spares: Stock) -> List<Layering> {
   firsts = layers_reached_from(start, spares).map(reached => reached.0)
@@ -68,7 +73,7 @@ pub fn layers_among(
     }
   }
 
-  plans.sort_by(plan => (plan.pins.extra, plan.pins.length(), plan.first, plan.second))
+  plans.sort_by(plan => plan.rank())
   plans
 }
 

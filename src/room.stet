@@ -1,10 +1,10 @@
-// Measures the room for a straight brace between two holes. A plan may turn down many thousands of
-// places, and this is much quicker than sliding each spare beam along each of them.
+// Measures the room for a brace between two holes. A search may turn down millions of places, and
+// this is much quicker than sliding each spare beam along each of them, with each choice of pins.
 
 import ./assembly { Assembly }
 import ./beams { Layer, PinLength, Shaft }
 import ./clearance { Segment, are_apart }
-import ./fitting { Anchor, has_room_for_pin }
+import ./fitting { Anchor, Leg, Route, has_room_for_pin }
 import ./frame { Frame }
 import ./grid { Line, Offset, halves_per_step }
 import ./layers { Layering, layers_among, layers_for_one, layers_reached_from }
@@ -163,8 +163,8 @@ fn lap_width(
 pub data Lap { layers: Layering, width: Int }
 
 // Of the laps that have room with the least extra length of pins, this is the widest, on the best
-// layers that allow it.
-pub fn widest_lap(frame: Frame, ends: Ends) -> Lap? {
+// layers that allow it. A caller that has listed the layers to choose from passes them as `listed`.
+pub fn widest_lap(frame: Frame, ends: Ends, listed: [Layering]? = none) -> Lap? {
   line = line_toward(ends.start, ends.end)
   length = try Offset.of(line.heading.length)
   sizes = frame.spares.beam_sizes()
@@ -175,9 +175,16 @@ pub fn widest_lap(frame: Frame, ends: Ends) -> Lap? {
   // Long stand-ins reach very many pairs of layers, so most are ruled out before they're paired.
   firsts = layers_past(at_start, length - farthest(at_end, sizes), sizes)
   seconds = layers_past(at_end, length - farthest(at_start, sizes), sizes)
+  if firsts.is_empty() { return none }
+
+  paired = if listed is none {
+    layers_among(firsts, seconds, ends.start.layer, ends.end.layer, 2, frame.spares)
+  } else {
+    []
+  }
 
   var best: Lap? = none
-  for plan in layers_among(firsts, seconds, ends.start.layer, ends.end.layer, 2, frame.spares) {
+  for plan in listed else paired[..] {
     if best is some(lap) and lap.layers.pins.extra < plan.pins.extra { break }
 
     (some(near_berth), some(far_berth)) =
@@ -206,4 +213,24 @@ pub fn widest_lap(frame: Frame, ends: Ends) -> Lap? {
   }
 
   best
+}
+
+// Whether a beam on that layer gets to the leg's last joint, if its pin is just long enough.
+fn has_room_for_leg(frame: Frame, leg: Leg, layer: Layer, sizes: [BeamSize]) -> Bool {
+  longest = sizes.last()?.span() else return false
+  pin_length = (layer - leg.anchor.layer).abs() + 1
+  berth_at(frame.assembly, leg.anchor, leg.line, layer, pin_length, longest) is some(berth)
+    and berth.farthest(sizes) >= leg.reach()
+}
+
+// Whether any of the plans has room for each of the route's legs, taken by itself. If not, no
+// choice of pins can help. Many plans share a layer, which is measured just once.
+pub fn has_room_for_legs(frame: Frame, route: Route, plans: [Layering]) -> Bool {
+  sizes = frame.spares.beam_sizes()
+  var firsts = Map<Layer, Bool>(), seconds = Map<Layer, Bool>()
+  plans.any(plan => {
+    (one, other) = (plan.first, plan.second)
+    firsts.get_or_insert_by(one, () => has_room_for_leg(frame, route.first, one, sizes))
+      and seconds.get_or_insert_by(other, () => has_room_for_leg(frame, route.second, other, sizes))
+  })
 }

@@ -1,16 +1,39 @@
+import ./brace { Brace }
+import ./fitting { Fit, best_fit }
 import ./frame { read_frame }
+import ./layers { layers_for_two }
+import ./routes { laps_along, splice_route }
 import ./samples { Layout, Sample, linkage, linkage_short_of_pins, short_of_pins, with_stand_ins }
 import ./search { Option, Request, anchors_of, find_options, straight_option }
 
-// Compares each place with the listing, which doesn't measure the room first. Returns the listing.
+// The best splice at any of the places, which are the same shift apart. It measures nothing, but
+// slides the beams along every lap, widest first.
+fn slid_splice(frame: Frame, places: [Ends]) -> Brace? {
+  length = try places[0].shift().triangle()?.length
+  plans = layers_for_two(places[0].start.layer, places[0].end.layer, 2, frame.spares)
+  var fits = List<(Fit, Int)>()
+  for width in reverse 1..length {
+    routes = laps_along(length, width, frame.spares)
+      .flat_map(((near, far)) => places.map(ends => splice_route(ends, length, near, far)))
+    fits.push(best_fit(frame, routes, plans) else continue)
+  }
+
+  (fit, _) = try fits.min_by(((_, extra)) => extra)
+  fit.attach_to(frame)
+}
+
+// Compares each place with the listing, which doesn't measure the room for one beam, and the
+// listing's splices with sliding. Returns the listing.
 fn compare_places(sample: Sample) -> List<Option> {
   frame = sample.frame
   listed = find_options(frame, Request { ..sample.request(), every_place: true, straight: true })
+  var places = List<Ends>()
   for start in anchors_of(frame, sample.start) {
     for end in anchors_of(frame, sample.end) {
       ends = Ends { start, end }
       if not ends.shift().is_slanted() or ends.shift().triangle() is none { continue }
 
+      places.push(ends)
       here = listed.first_where(option => {
         option.shift == ends.shift() and option.brace.pins()[0].from == start.hole
       })
@@ -19,10 +42,18 @@ fn compare_places(sample: Sample) -> List<Option> {
       sample.check(has_room_for_single(frame, ends) == is_single, "room for one beam if it fits")
       if not is_single {
         sample.check((widest_lap(frame, ends) is none) == (here is none), "a lap if a splice fits")
+        sample.check(here?.brace == slid_splice(frame, [ends]), "the splice that sliding finds")
       }
 
       found = straight_option(frame, if is_single { :single } else { :splice }, ends)
       sample.check(found == here, "the form that's listed")
+    }
+  }
+
+  for option in find_options(frame, Request { ..sample.request(), straight: true }) {
+    if option.kind is :splice {
+      slid = slid_splice(frame, places.filter(ends => ends.shift() == option.shift))
+      sample.check(option.brace == slid, "the splice's best place")
     }
   }
 

@@ -67,8 +67,8 @@ pub fn Bend.route(self, ends: Ends) -> Route? {
 }
 
 // Lists where two spare beams that are lapped along a line of that length could be pinned together,
-// as distances from its start. Pins that are farther apart hold better, so those come first.
-pub fn laps_along(length: Offset, spares: Stock) -> List<(Offset, Offset)> {
+// by pins that are `width` apart, as distances from its start.
+pub fn laps_along(length: Offset, width: Int, spares: Stock) -> List<(Offset, Offset)> {
   sizes = spares.beam_sizes()
   var laps = Set<(Offset, Offset)>()
   for first in sizes {
@@ -80,13 +80,14 @@ pub fn laps_along(length: Offset, spares: Stock) -> List<(Offset, Offset)> {
         Arm { size: first, reach: first.span() },
         Arm { size: second, reach: second.span() },
       )
-      for at, near in holes {
-        for far in holes[at + 1..] { laps.add((near, far)) }
+      for near in holes {
+        far = holes.get(holes.partition_point(hole => hole < near + width)) else break
+        if far - near == width { laps.add((near, far)) }
       }
     }
   }
 
-  laps.keys().sorted_by(((near, far)) => near - far)
+  laps.keys()
 }
 
 // One beam of a splice, and how far it gets from its own end of the line.

@@ -8,7 +8,7 @@ import ./fitting { Anchor, Fit, best_fit, fit_one, has_room_for_pin }
 import ./frame { Frame }
 import ./grid { Offset, Shift, Side, Triangle, triangles_up_to }
 import ./layers { Layering, layers_for_one, layers_for_two, layers_reached_from, with_less_extra }
-import ./room { has_room_for_single, widest_lap }
+import ./room { has_room_for_legs, has_room_for_single, widest_lap }
 import ./routes { Ends, bends_across, laps_along, leg_along, splice_route }
 import ./slope { Slope }
 
@@ -159,13 +159,12 @@ fn find_single(frame: Frame, span: Span) -> Fit? {
 }
 
 // What the search for two-beam braces works out just once. A kind that the spares can't make has no
-// layers, and isn't searched for. Nor is a lap that's wider than `max_lap`.
+// layers, and isn't searched for.
 data Reach {
   longest: Side,
   triangles: List<Triangle>,
   elbow_layers: List<Layering>,
   splice_layers: List<Layering>,
-  max_lap: Int = Int.max_value(),
 }
 
 fn reach_of(frame: Frame, request: Request) -> Reach {
@@ -192,7 +191,10 @@ fn find_elbow(frame: Frame, span: Span, reach: Reach) -> Fit? {
   bends = bends_across(span.shift, reach.triangles, reach.longest)
   var best: Fit? = none, plans = reach.elbow_layers[..]
   for tied in bends.chunks_by(bend => bend.sharpness()) {
-    routes = tied.flat_map(bend => span.places.filter_map(ends => bend.route(ends)))
+    var routes = tied.flat_map(bend => span.places.filter_map(ends => bend.route(ends)))
+    routes.retain(route => has_room_for_legs(frame, route, plans))
+    if routes.is_empty() { continue }
+
     (fit, extra) = best_fit(frame, routes, plans) else continue
     best = fit
     plans = with_less_extra(plans, extra)
@@ -207,21 +209,14 @@ fn find_splice(frame: Frame, span: Span, reach: Reach) -> Fit? {
 
   if reach.splice_layers.is_empty() { return none }
 
+  // Measuring the room settles the layers and the lap's width, so only those have to be fitted.
   length = try Offset.of(try span.shift.triangle()?.length)
-  laps = laps_along(length, frame.spares)
-  var best: Fit? = none, plans = reach.splice_layers[..]
-  for tied in laps.chunks_by(((near, far)) => far - near) {
-    if tied[0].1 - tied[0].0 > reach.max_lap { continue }
-
-    routes =
-      tied.flat_map(((near, far)) => span.places.map(ends => splice_route(ends, length, near, far)))
-    (fit, extra) = best_fit(frame, routes, plans) else continue
-    best = fit
-    plans = with_less_extra(plans, extra)
-    if plans.is_empty() { break }
-  }
-
-  best
+  laps = span.places.filter_map(ends => widest_lap(frame, ends, reach.splice_layers))
+  best = try laps.min_by(lap => (lap.layers.pins.extra, -lap.width, lap.layers.rank()))
+  routes = laps_along(length, best.width, frame.spares)
+    .flat_map(((near, far)) => span.places.map(ends => splice_route(ends, length, near, far)))
+  (fit, _) = best_fit(frame, routes, [best.layers]) else panic("there was room for a splice")
+  fit
 }
 
 fn find_option(frame: Frame, kind: Kind, span: Span, reach: Reach) -> Option? {
@@ -301,7 +296,7 @@ pub fn straight_option(frame: Frame, kind: Kind, ends: Ends) -> Option? {
   var reach = Reach { longest: 0, triangles: [], elbow_layers: [], splice_layers: [] }
   if kind is :splice {
     lap = try widest_lap(frame, ends)
-    reach = Reach { ..reach, splice_layers: [lap.layers], max_lap: lap.width }
+    reach.splice_layers = [lap.layers]
   } else if not has_room_for_single(frame, ends) {
     return none
   }
