@@ -169,6 +169,8 @@ pub fn widest_lap(frame: Frame, ends: Ends, listed: [Layering]? = none) -> Lap? 
   length = try Offset.of(line.heading.length)
   sizes = frame.spares.beam_sizes()
   longest = try sizes.last()?.span()
+  if length >= 2 * longest { return none }
+
   at_start = berths_by_layer(frame, ends.start, line, longest)
   at_end = berths_by_layer(frame, ends.end, line_toward(ends.end, ends.start), longest)
 

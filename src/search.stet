@@ -8,7 +8,7 @@ import ./fitting { Anchor, Fit, best_fit, fit_one, has_room_for_pin }
 import ./frame { Frame }
 import ./grid { Offset, Shift, Side, Triangle, triangles_up_to }
 import ./layers { Layering, layers_for_one, layers_for_two, layers_reached_from, with_less_extra }
-import ./room { has_room_for_legs, has_room_for_single, widest_lap }
+import ./room { Lap, has_room_for_legs, has_room_for_single, widest_lap }
 import ./routes { Ends, bends_across, laps_along, leg_along, splice_route }
 import ./slope { Slope }
 
@@ -191,9 +191,8 @@ fn find_elbow(frame: Frame, span: Span, reach: Reach) -> Fit? {
   bends = bends_across(span.shift, reach.triangles, reach.longest)
   var best: Fit? = none, plans = reach.elbow_layers[..]
   for tied in bends.chunks_by(bend => bend.sharpness()) {
-    var routes = tied.flat_map(bend => span.places.filter_map(ends => bend.route(ends)))
-    routes.retain(route => has_room_for_legs(frame, route, plans))
-    if routes.is_empty() { continue }
+    routes = tied.flat_map(bend => span.places.filter_map(ends => bend.route(ends)))
+    if not routes.any(route => has_room_for_legs(frame, route, plans)) { continue }
 
     (fit, extra) = best_fit(frame, routes, plans) else continue
     best = fit
@@ -211,7 +210,15 @@ fn find_splice(frame: Frame, span: Span, reach: Reach) -> Fit? {
 
   // Measuring the room settles the layers and the lap's width, so only those have to be fitted.
   length = try Offset.of(try span.shift.triangle()?.length)
-  laps = span.places.filter_map(ends => widest_lap(frame, ends, reach.splice_layers))
+  var laps = List<Lap>()
+  for ends in span.places {
+    lap = widest_lap(frame, ends, reach.splice_layers) else continue
+    laps.push(lap)
+
+    // No later place can beat the best layers, with the whole of two of the longest beams.
+    if lap.layers == reach.splice_layers[0] and lap.width == 2 * reach.longest - length { break }
+  }
+
   best = try laps.min_by(lap => (lap.layers.pins.extra, -lap.width, lap.layers.rank()))
   routes = laps_along(length, best.width, frame.spares)
     .flat_map(((near, far)) => span.places.map(ends => splice_route(ends, length, near, far)))
