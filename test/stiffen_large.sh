@@ -28,3 +28,21 @@ expect_plan() {
 
 { level_rails; spares 400 35 7; } > frame
 expect_plan 0 '799822432 57991'
+
+# The beams run out after forty braces.
+{ level_rails; spares 20 35 7; } > frame
+expect_plan 1 '4105217351 7548'
+
+# The rails are upright, and their holes are numbered from the top.
+awk 'BEGIN { for (n = 0; n < 100; n++)
+  print "beam rail" n, "1000 holes hole 1 at", n, "0 toward", n, "-1 layer", 1 + n % 6 }' > frame
+spares 400 25 7 >> frame
+expect_plan 0 '1135029248 58688'
+
+# Fifty beams cross fifty others, and are hinged to the first of them.
+awk 'BEGIN { for (n = 0; n < 50; n++) {
+  print "beam h" n, "1000 holes hole 1 at 0", 10 * n, "toward 1", 10 * n, "layer 1"
+  print "beam v" n, "1000 holes hole 1 at", 10 * n, "0 toward", 10 * n, "1 layer 2"
+  print "pin h" n, "1 to v0", 10 * n + 1 } }' > frame
+spares 400 35 7 >> frame
+expect_plan 0 '66699539 38608'
