@@ -55,8 +55,8 @@ fn place(frame: Assembly, leg: Leg, size: BeamSize, layer: Layer, passing: Shaft
 }
 
 // Whether something lies across the part of the leg that any beam would have to cover.
-fn is_cut_off(frame: Assembly, leg: Leg, layer: Layer) -> Bool {
-  needed = Segment { line: leg.line, start: 0, end: leg.reach() }
+pub fn is_cut_off(frame: Assembly, line: Line, reach: Offset, layer: Layer) -> Bool {
+  needed = Segment { line, start: 0, end: reach }
   frame.beams.any(
     beam => beam.layer == layer and not are_apart(beam.middle(), needed, halves_per_step)
   )
@@ -64,7 +64,7 @@ fn is_cut_off(frame: Assembly, leg: Leg, layer: Layer) -> Bool {
 
 // Places the two shortest sizes that will do. The second is for when the other leg needs the first.
 fn shortest_beams(frame: Frame, leg: Leg, layer: Layer, passing: Shaft?) -> List<Beam> {
-  if is_cut_off(frame.assembly, leg, layer) { return [] }
+  if is_cut_off(frame.assembly, leg.line, leg.reach(), layer) { return [] }
 
   var beams = List<Beam>()
   for size in frame.spares.beam_sizes() {

@@ -27,6 +27,8 @@ pub fn Shift.is_slanted(self) -> Bool { @run != 0 and @rise != 0 }
 
 pub fn Shift.is_parallel(self, other: Shift) -> Bool { @run * other.rise == @rise * other.run }
 
+pub fn Shift.dot(self, other: Shift) -> Int { @run * other.run + @rise * other.rise }
+
 pub fn Shift.length_squared(self) -> Int { @run * @run + @rise * @rise }
 
 // A shift whose length is a whole number: a whole-number triangle, or a run along a row or a

@@ -2,7 +2,9 @@
 
 import ./assembly { Assembly }
 import ./brace { Brace, attach, braced, link_of }
+import ./fitting { Anchor }
 import ./frame { Frame }
+import ./grid { Point, Triangle }
 import ./motion { Motions, Strut }
 import ./routes { Ends }
 import ./search { Kind, Option, anchors_of, straight_option }
@@ -25,31 +27,63 @@ spec fn built_by(steps: [Step], frame: Frame) -> Assembly {
   steps.last()?.option.brace.assembly else frame.assembly
 }
 
-// Lists the pairs of holes that a straight brace might join, best first.
-fn ranked_places(frame: Frame, motions: Motions, slope: Slope) -> List<Ends> {
-  longest = 2 * (frame.spares.beam_sizes().last()?.span() else return [])
-  anchors = List.filled_by(frame.assembly.beams.size, member => anchors_of(frame, member))
-  var places = List<Ends>()
+// A member's anchors are in order along it. This is the range of those that are at most `reach`
+// ahead of the point or behind it, looking along the member. No others can be within that distance.
+fn abreast_of(point: Point, reach: Int, heading: Triangle, anchors: [Anchor]) -> (Size, Size) {
+  limit = reach * heading.length
+  (
+    anchors.partition_point(anchor => point.shift_to(anchor.point).dot(heading.shift) < -limit),
+    anchors.partition_point(anchor => point.shift_to(anchor.point).dot(heading.shift) <= limit),
+  )
+}
+
+// Pairs of holes tie if they miss the slope by as much, are as long, and are in the same members.
+data Standing { miss: Int, shortness: Int, first: Size, second: Size }
+
+Standing is Ordered
+
+// There may be millions of pairs, so each is just two positions in its members' lists of anchors.
+type Places = List<(u16, u16)>
+
+// Lists the pairs of holes that a straight brace of up to that length might join, best first. Those
+// that tie are in order of their holes. `anchors` has a list for each member.
+fn ranked_places(
+  frame: Frame,
+  anchors: [List<Anchor>],
+  longest: Int,
+  motions: Motions,
+  slope: Slope,
+) -> List<MapEntry<Standing, Places>> {
+  var by_standing = Map<Standing, Places>()
   for first, starts in anchors {
     for second in first + 1..anchors.size {
       if motions.are_locked(first, second) { continue }
 
-      for start in starts {
-        for end in anchors[second] {
-          shift = start.point.shift_to(end.point)
+      heading = frame.assembly.beams[second].line.heading
+      for from, start in starts {
+        (low, high) = abreast_of(start.point, longest, heading, anchors[second])
+        for to in low..high {
+          shift = start.point.shift_to(anchors[second][to].point)
           if shift.is_slanted()
               and shift.length_squared() <= longest * longest
               and shift.triangle() is not none {
-            places.push(Ends { start, end })
+            standing = Standing {
+              miss: slope.miss(shift),
+              shortness: -shift.length_squared(),
+              first,
+              second,
+            }
+
+            by_standing.get_or_insert(standing, []).push((u16(from), u16(to)))
           }
         }
       }
     }
   }
 
-  // They're in order of their members and then their holes, and the sort keeps that for ties.
-  places.sort_by(ends => (slope.miss(ends.shift()), -ends.shift().length_squared()))
-  places
+  var ranked = by_standing.entry_list()
+  ranked.sort_by(entry => entry.key)
+  ranked
 }
 
 fn strut_between(ends: Ends) -> Strut {
@@ -66,21 +100,35 @@ fn strut_between(ends: Ends) -> Strut {
 fn choose_steps(frame: Frame, take motions: Motions, slope: Slope) -> List<Step> {
   claim follow_on(result, frame)
 
-  places = ranked_places(frame, motions, slope)
   var steps = List<Step>(), built = frame
   for kind in [Kind.single, Kind.splice] {
     invariant follow_on(steps, frame) and built.assembly == built_by(steps, frame)
 
-    for ends in places {
+    if motions.is_stiff() { break }
+
+    span = built.spares.beam_sizes().last()?.span() else break
+    longest = if kind is :single { span } else { 2 * span }
+    anchors = List.filled_by(frame.assembly.beams.size, member => anchors_of(built, member))
+    ranked = ranked_places(built, anchors, longest, motions, slope)
+    for MapEntry { key: standing, value: places } in ranked {
       invariant follow_on(steps, frame) and built.assembly == built_by(steps, frame)
 
-      strut = strut_between(ends)
-      if not motions.would_stretch(strut) { continue }
+      // The braces so far may have locked these two members, which rules out all their places at
+      // once.
+      if motions.are_locked(standing.first, standing.second) { continue }
 
-      option = straight_option(built, kind, ends) else continue
-      before = replace(edit built, braced(built, option.brace))
-      steps.push(Step { frame: before, start: strut.one, end: strut.other, option })
-      motions.add(strut)
+      for (from, to) in places {
+        invariant follow_on(steps, frame) and built.assembly == built_by(steps, frame)
+
+        ends = Ends { start: anchors[standing.first][from], end: anchors[standing.second][to] }
+        strut = strut_between(ends)
+        if not motions.would_stretch(strut) { continue }
+
+        option = straight_option(built, kind, ends) else continue
+        before = replace(edit built, braced(built, option.brace))
+        steps.push(Step { frame: before, start: strut.one, end: strut.other, option })
+        motions.add(strut)
+      }
     }
   }
 

@@ -4,7 +4,7 @@
 import ./assembly { Assembly }
 import ./beams { Layer, PinLength, Shaft }
 import ./clearance { Segment, are_apart }
-import ./fitting { Anchor, Leg, Route, has_room_for_pin }
+import ./fitting { Anchor, Leg, Route, has_room_for_pin, is_cut_off }
 import ./frame { Frame }
 import ./grid { Line, Offset, halves_per_step }
 import ./layers { Layering, layers_among, layers_for_one, layers_reached_from }
@@ -86,6 +86,9 @@ pub fn has_room_for_single(frame: Frame, ends: Ends) -> Bool {
     .filter(size => size.span() >= length and length % size.spacing.halves == 0)
   longest = sizes.last()?.span() else return false
   for (layer, pins) in layers_for_one(ends.start.layer, ends.end.layer, frame.spares) {
+    // This turns down most places in a crowded frame, and takes the least time.
+    if is_cut_off(frame.assembly, line, length, layer) { continue }
+
     for lengths in pins.orders() {
       far_pin = Shaft.between(line, length, ends.end.layer, layer).with_length(lengths[1])
       if not has_room_for_pin(frame.assembly, far_pin, ends.end.hole.beam) { continue }

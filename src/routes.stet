@@ -23,8 +23,7 @@ pub data Bend { from_start: Triangle, from_end: Triangle }
 // The cosine of the angle between the beams, which is -1 if they're in a line. It's one division of
 // whole numbers, so equal angles tie exactly.
 pub fn Bend.sharpness(self) -> F64 {
-  (a, b) = (@from_start.shift, @from_end.shift)
-  F64(a.run * b.run + a.rise * b.rise) / F64(@from_start.length * @from_end.length)
+  F64(@from_start.shift.dot(@from_end.shift)) / F64(@from_start.length * @from_end.length)
 }
 
 // Lists the pairs of whole-number triangles that together cover the shift, straightest first.
@@ -47,9 +46,7 @@ pub fn bends_across(shift: Shift, triangles: [Triangle], longest: Int) -> List<B
 
 // An elbow has a slanted beam, and is bent, but no more sharply than a right angle.
 fn is_useful_bend(a: Shift, b: Shift) -> Bool {
-  (a.is_slanted() or b.is_slanted())
-    and not a.is_parallel(b)
-    and a.run * b.run + a.rise * b.rise <= 0
+  (a.is_slanted() or b.is_slanted()) and not a.is_parallel(b) and a.dot(b) <= 0
 }
 
 // Returns none if the elbow would be off the board, or if a beam would only lie along its member.
