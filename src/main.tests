@@ -1305,3 +1305,107 @@ test "an unfinished plan says what it didn't try, and offers another run wheneve
     expect helped > 0
   })
 }
+
+const all_elbows = "These are all elbows. Use --straight to see braces with no hinge.\n"
+
+test "a list of elbows points to --straight, if that has a splice" with scenarios {
+  frame = """
+    beam base: 11 holes, hole 1 at (0, 0), toward (10, 0), layer 1
+    beam mast: 9 holes, hole 1 at (0, 0), toward (0, 8), layer 2
+    pin base 1 to mast 1
+    spare 2 beams of 7 holes
+    spare 1 beam of 5 holes
+    spare 6 pins of 2 layers
+    """
+
+  elbow = """
+    Braces from base to mast, for a slope of 45.0°
+    o is a hole, * a pin of the frame, █ the brace, and A to D its pins.
+
+    Option 1: two beams with an elbow, 5 parts
+      Slope: 45.0° falling from end to end, 0.0° off
+      Shape: a 3-4-5 triangle, then a 3-4-5 triangle
+      Parts: 2 beams of 7 holes, 3 pins of 2 layers
+      The elbow at B is a hinge, so this won't stiffen the frame by itself.
+
+       8  o   ·   ·   ·   ·   ·   ·   ·   ·   ·   ·
+          │
+       7  C▄  ·   ·   ·   ·   ·   ·   ·   ·   ·   ·
+          │██
+       6  o ▀█▄   ·   ·   ·   ·   ·   ·   ·   ·   ·
+          │   ██
+       5  o   ·▀█▄·   ·   ·   ·   ·   ·   ·   ·   ·
+          │      ██
+       4  o   ·   ▀█▄ ·   ·   ·   ·   ·   ·   ·   ·
+          │        ███
+       3  o   ·   ·  ▀B▄  ·   ·   ·   ·   ·   ·   ·
+          │            ███▄
+       2  o   ·   ·   · ▀▀▀█▄▄·   ·   ·   ·   ·   ·
+          │                  ▀█▄
+       1  o   ·   ·   ·   ·   ·▀▀█▄   ·   ·   ·   ·
+          │                       ▀█▄▄
+       0  *───o───o───o───o───o───o──▀A───o───o───o
+          0   1   2   3   4   5   6   7   8   9   10
+
+      beam brace1: 7 holes, hole 1 at (7, 0), toward (3, 3), layer 2
+      beam brace2: 7 holes, hole 1 at (0, 7), toward (3, 3), layer 1
+      pin base 8 to brace1 1      # A at (7, 0), layers 1 to 2
+      pin brace1 6 to brace2 6    # B at (3, 3), layers 1 to 2
+      pin mast 8 to brace2 1      # C at (0, 7), layers 1 to 2
+
+
+    """
+
+  splice = """
+    Braces from base to mast, for a slope of 45.0°
+    o is a hole, * a pin of the frame, █ the brace, and A to D its pins.
+
+    Option 1: two beams spliced in a line, 6 parts
+      Slope: 53.1° falling from end to end, 8.1° off
+      Shape: a 6-8-10 triangle
+      Parts: 2 beams of 7 holes, 4 pins of 2 layers
+
+       8  D▄  ·   ·   ·   ·   ·   ·   ·   ·   ·   ·
+          │██
+       7  o ▀█▄   ·   ·   ·   ·   ·   ·   ·   ·   ·
+          │   ██
+       6  o   ·▀█▄·   ·   ·   ·   ·   ·   ·   ·   ·
+          │      ██
+       5  o   ·   ▀█C ·   ·   ·   ·   ·   ·   ·   ·
+          │         ██
+       4  o   ·   ·  ▀█▄  ·   ·   ·   ·   ·   ·   ·
+          │            ██
+       3  o   ·   ·   · B█▄   ·   ·   ·   ·   ·   ·
+          │               ██
+       2  o   ·   ·   ·   ·▀█▄·   ·   ·   ·   ·   ·
+          │                  ██
+       1  o   ·   ·   ·   ·   ▀█▄ ·   ·   ·   ·   ·
+          │                     ██
+       0  *───o───o───o───o───o──▀A───o───o───o───o
+          0   1   2   3   4   5   6   7   8   9   10
+
+      beam brace1: 7 holes, hole 1 at (6, 0), toward (0, 8), layer 2
+      beam brace2: 7 holes, hole 1 at (0, 8), toward (6, 0), layer 1
+      pin base 7 to brace1 1      # A at (6, 0), layers 1 to 2
+      pin brace1 5 to brace2 7    # B, layers 1 to 2
+      pin brace1 7 to brace2 5    # C, layers 1 to 2
+      pin mast 9 to brace2 1      # D at (0, 8), layers 1 to 2
+
+
+    """
+
+  with_tool(() => {
+    write_file("out.svg", "{drawn_by}\n<svg xmlns='http://www.w3.org/2000/svg'/>\n")
+    expect run_command("- base mast --top 1 --svg out.svg", input: frame)
+      == CommandResult { stdout: elbow + all_elbows }
+    expect read_file("out.svg") is some(svg)
+      and svg.contains("an elbow")
+      and not svg.contains("--straight")
+    expect run_command("- base mast --top 1 --straight --svg out.svg", input: frame)
+      == CommandResult { stdout: splice }
+
+    // A splice takes four pins.
+    expect run_command("- base mast --top 1", input: frame.replace("6 pins", "3 pins"))
+      == CommandResult { stdout: elbow }
+  })
+}
