@@ -1409,3 +1409,28 @@ test "a list of elbows points to --straight, if that has a splice" with scenario
       == CommandResult { stdout: elbow }
   })
 }
+
+test "a list ends with the hint exactly when it's all elbows and --straight would list something"
+    with scenarios {
+  set_time_limit(120s)
+  (flags, long_pins) = (each("-n 1", "-n 3 --every-place", "-n 1000"), each(false, true))
+  with_tool(() => {
+    var hinted = 0, only_elbows = 0
+    for seed in 0..600 {
+      sample = if long_pins { short_of_pins(seed) } else { Sample(:rails, seed) }
+      command = "- low high {flags}{if long_pins { " --long-pins" } else { "" }}"
+      printout = run_command(command, input: sample.text).stdout
+      straight = run_command("{command} --straight", input: sample.text)
+      shown = printout.count("\nOption ")
+      are_elbows = shown > 0 and printout.count("with an elbow") == shown
+      is_hidden = are_elbows and straight.exit_code == 0
+      sample.check(printout.ends_with("\n\n{all_elbows}") == is_hidden, "a hint just if it helps")
+      expect printout.count("--straight") == Int(is_hidden)
+      expect not straight.stdout.contains("--straight")
+      if is_hidden { hinted += 1 } else if are_elbows { only_elbows += 1 }
+    }
+
+    // The whole list hides nothing.
+    expect only_elbows > 0 and (hinted > 0) == (flags != "-n 1000")
+  })
+}
