@@ -158,7 +158,9 @@ beams of 1,000 holes take about 15 seconds.
 | An elbow | 5 | Two beams that meet at a point of the grid. It's a hinge, so it doesn't stiffen the frame by itself. |
 | A splice | 6 | Two beams lapped in a line and pinned twice, to make a longer one. |
 
-Options with the fewest beams and pins come first, and then those closest to your slope.
+Options with the fewest beams and pins come first, and then those closest to your slope. So elbows
+come before splices. If every option that's shown is an elbow, and `--straight` would list something, the
+printout's last line says so.
 
 ## How sure it is
 These rules are checked on every run, in exact arithmetic, as each part is added to your frame or to an
@@ -204,6 +206,7 @@ plan chooses, or which beams those join. So the rest is only tested:
 | The printed order, build lines, notes, parts, slopes, shapes and the drawing's letters | The command runs on 600 random frames, and on 600 more with `--long-pins`. Each option is built from its lines, and measured. |
 | Advice is given whenever more parts would allow a one-beam brace, and getting them makes it fit | Against trying everything, on those of 2,000 random frames where no brace is found, and at its limits. |
 | When it gives up, it says what it didn't try | Against one-beam braces of any slope, with one end on or off the grid, on 2,000 random frames. Against a second run, for 300 plans. |
+| A list of elbows points to `--straight` exactly when that would list something | By running both commands on 600 random frames, and on 600 more with `--long-pins`. |
 | Every pin's letter can be read, in both drawings | On short laps in every direction, and drawings that beams of up to 1,000 holes shrink. |
 | That each drawing has its first line, that a file with that line is replaced, and that `--svg` never replaces your frame | With that line cut short, added to or changed at each byte. With the frame named or piped in, and with each run of its lines as the file to replace. |
 | The number of ways to move and the groups, and that a frame in which nothing moves is called stiff | Against a count by another method, on 1,000 random linkages with and without longer pins, and on hinges that are in a line or nearly so. |

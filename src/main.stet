@@ -15,7 +15,7 @@ import ./parts { describe }
 import ./plan { plan_braces }
 import ./report { motion_text, not_tried, option_text, plan_text }
 import ./rewrite { braced_text }
-import ./search { Option, Request, find_options }
+import ./search { Option, Request, find_options, hides_straight_brace }
 import ./sheet { plan_sheet, sheet, signature }
 import ./sketch { legend }
 import ./slope { Slope, parse_slope }
@@ -271,6 +271,9 @@ fn join(first: Str, second: Str, options: Options) -> u8 {
 
   print("Braces from {first} to {second}, for a slope of {request.slope}\n{legend}\n\n")
   for at, option in found { print(option_text(frame, option, at + 1, request.slope)) }
+  if hides_straight_brace(frame, request, found) {
+    print("These are all elbows. Use --straight to see braces with no hinge.\n")
+  }
 
   0
 }

@@ -287,6 +287,12 @@ pub fn find_options(frame: Frame, request: Request) -> List<Option> {
   options
 }
 
+// Whether the options that were found are all elbows, though there's a brace with no hinge.
+pub fn hides_straight_brace(frame: Frame, request: Request, found: [Option]) -> Bool {
+  found.all(option => option.kind is :elbow)
+    and not find_options(frame, Request { ..request, top: 1, straight: true }).is_empty()
+}
+
 pub fn best_single(frame: Frame, request: Request) -> Brace? {
   for span in ranked_spans(frame, request) {
     if find_single(frame, span) is some(fit) { return fit.attach_to(frame) }
