@@ -97,8 +97,9 @@ all, so it has exact pins if it can. Lists of parts and `--save` count the pins 
 none is found, the advice still asks for exact pins.
 
 A long pin reaches many layers, and they take time to try. With pins of a dozen layers you'll hardly
-notice, but with pins of 1,000, a plan for thirty beams or a list of a hundred options can take a minute
-or more.
+notice: two 35-hole members that are walled off took 0.1 s, and the slowest of 3,000 such frames took
+1.3 s. With pins of 1,000 layers, a plan for thirty beams took 21 s, and a list in a frame of 1,000 beams
+took over a minute.
 
 ## The whole frame
 `--check` says whether the frame is stiff, and takes no other option:
@@ -136,8 +137,19 @@ both of those if it has a brace.
 spares' counts lowered, finished or not. It refuses a file that has anything in it, and the drawing's file.
 
 Both exit with 0 if the frame ends up stiff, and with 1 if it doesn't. A plan for thirty beams of 35 holes
-takes from a moment to a few seconds. The time goes with the square of the number of holes, so a hundred
-beams of 1,000 holes take about 15 seconds.
+takes from a moment to a few seconds. Large frames take longer, and more so with long spares, or where so
+many braces are blocked that every splice has to be tried. These times were measured on a hundred level
+beams of 1,000 holes, a step apart and on six layers, with 400 of each spare beam. None took 200 MB.
+
+| Spare beams | Spare pins | Time |
+|-|-|-|
+| 35 and 7 holes | 2 to 6 layers | 7 s |
+| 35 holes | 2 to 6 layers | 10 s |
+| 1,000 and 7 holes | 2 to 6 layers | 26 to 40 s |
+| 35 and 7 holes | 2 layers, so the plan stops short | 8 minutes |
+
+With `--svg`, the first of those takes 19 s and 5 GB, and its drawing has 1.8 GB. Long spares slow a list
+down too: two 1,000-hole members that are out of reach of 1,000-hole spares take 30 s to find no brace.
 
 ## The frame's file
 - A step is the distance between a plain beam's holes. Positions are in whole or half steps, with y up.
@@ -210,10 +222,11 @@ plan chooses, or which beams those join. So the rest is only tested:
 | Every pin's letter can be read, in both drawings | On short laps in every direction, and drawings that beams of up to 1,000 holes shrink. |
 | That each drawing has its first line, that a file with that line is replaced, and that `--svg` never replaces your frame | With that line cut short, added to or changed at each byte. With the frame named or piped in, and with each run of its lines as the file to replace. |
 | The number of ways to move and the groups, and that a frame in which nothing moves is called stiff | Against a count by another method, on 1,000 random linkages with and without longer pins, and on hinges that are in a line or nearly so. |
-| Each planned brace is the best that helps, takes away one way to move, and is in the form that `--every-place` shows, and a plan stops only when there's none | Against listing and building every option afresh for each brace, on 600 random linkages for three slopes, with and without `--long-pins`. The forms are also compared on 8,500 frames. |
+| Each planned brace is the best that helps, takes away one way to move, and is in the form that `--every-place` shows, and a plan stops only when there's none | Against listing and building every option afresh for each brace, on 600 random linkages for three slopes, with and without `--long-pins`. The forms are also compared on 8,500 frames, where each splice is found by sliding beams along every lap too. |
 | A saved frame is the braced one, with the right spares and its other lines as they were | By reading back 500 random ones with and without `--long-pins`, and on examples. |
 | `--save` refuses your work and the drawing's file | On examples, with links, with two runs at once, and with a file that appears at each point of a run. |
-| A plan's printout and drawing, and its speed | On examples, and on thirty rails that wall each other off. |
+| A plan's printout and drawing, and its speed | On examples, on thirty rails that wall each other off, and on four frames of a hundred 1,000-hole beams. |
+| The speed of `--long-pins` | On 38 frames with walls between the members or behind them. |
 | Reading beams and spares | On generated lines. |
 | The SVG's words and key | On random frames. |
 | Reading pins and slopes, refusals, and the rest of the drawings | On examples. |
