@@ -2,31 +2,11 @@
 import sim
 import server/scenarios { CommandResult, check_concurrent, read_file, run_command, write_file }
 import ./brace { Brace }
+import ./command/tool { expected_output, refusal, stocked, with_tool }
 import ./helpers { corner }
 import ./printout { build_each }
 import ./samples { Layout, Sample, linkage, short_of_pins }
 import ./search_model { unrestricted_singles }
-
-const stocked = """
-  {corner}
-  spare 2 beams of 7 holes
-  spare 4 pins of 2 layers
-  spare 1 pin of 3 layers
-  """
-
-fn with_tool(scene: fn()) {
-  files: [(Str, [u8])] = [
-    ("corner", stocked),
-    ("bare", corner),
-    ("bad", "\npin a"),
-    ("binary", [0xff]),
-  ]
-  scenarios.run(main, autostart: false, files: files, scene)
-}
-
-fn refusal(message: Str) -> CommandResult {
-  CommandResult { exit_code: 2, stderr: "braces: {message}\n" }
-}
 
 fn titles(arguments: Str) -> List<Text> {
   run_command(arguments).stdout
@@ -35,45 +15,11 @@ fn titles(arguments: Str) -> List<Text> {
 }
 
 test "prints the best option, from a file or from standard input" with scenarios {
-  expected = """
-    Braces from base to mast, for a slope of 36.9°
-    o is a hole, * a pin of the frame, █ the brace, and A to D its pins.
-
-    Option 1: one beam, 3 parts
-      Slope: 36.9° falling from end to end, 0.0° off
-      Shape: a 3-4-5 triangle
-      Parts: 1 beam of 7 holes, 1 pin of 3 layers, 1 pin of 2 layers
-
-       8  ·   o   ·   ·   ·   ·   ·   ·   ·   ·
-              │
-       7  ·   o   ·   ·   ·   ·   ·   ·   ·   ·
-              │
-       6  ·   o   ·   ·   ·   ·   ·   ·   ·   ·
-              │
-       5  ·   o   ·   ·   ·   ·   ·   ·   ·   ·
-              │
-       4  ·   o   ·   ·   ·   ·   ·   ·   ·   ·
-           █▄▄│
-       3  ·  ▀B▄  ·   ·   ·   ·   ·   ·   ·   ·
-              │▀▀█▄
-       2  ·   o   ▀█▄▄·   ·   ·   ·   ·   ·   ·
-              │      ▀█▄
-       1  ·   o   ·   ·▀▀█▄   ·   ·   ·   ·   ·
-              │           ▀█▄▄
-       0  ·   *───o───o───o──▀A───o───o───o───o
-          -1  0   1   2   3   4   5   6   7   8
-
-      beam brace1: 7 holes, hole 1 at (4, 0), toward (0, 3), layer 3
-      pin base 5 to brace1 1      # A at (4, 0), layers 1 to 3
-      pin mast 4 to brace1 6      # B at (0, 3), layers 2 to 3
-
-
-    """
-
   with_tool(() => {
-    expect run_command("corner base mast --slope 3/4 --top 1") == CommandResult { stdout: expected }
+    expect run_command("corner base mast --slope 3/4 --top 1")
+      == CommandResult { stdout: expected_output("corner") }
     expect run_command("- base mast -s 3/4 -n 1", input: stocked)
-      == CommandResult { stdout: expected }
+      == CommandResult { stdout: expected_output("corner") }
   })
 }
 
@@ -360,78 +306,10 @@ const posts = """
 
   """
 
-const posts_plan = """
-  The frame can move in 2 ways.
-    Group 1: base
-    Group 2: left
-    Group 3: right
-
-  o is a hole, * a pin of the frame, █ the brace, and A to D its pins.
-
-  Brace 1: base to left, one beam, 3 parts
-    Slope: 53.1° falling from end to end, 8.1° off
-    Shape: a 6-8-10 triangle
-    Parts: 1 beam of 11 holes, 1 pin of 2 layers, 1 pin of 3 layers
-
-     8  B▄  ·   ·   ·   ·   ·   ·   ·   ·   ·   ·
-        │██
-     7  o ▀█▄   ·   ·   ·   ·   ·   ·   ·   ·   ·
-        │   ██
-     6  o   ·▀█▄·   ·   ·   ·   ·   ·   ·   ·   ·
-        │      ██
-     5  o   ·   ▀█▄ ·   ·   ·   ·   ·   ·   ·   ·
-        │         ██
-     4  o   ·   ·  ▀█▄  ·   ·   ·   ·   ·   ·   ·
-        │            ██
-     3  o   ·   ·   · ▀█▄   ·   ·   ·   ·   ·   ·
-        │               ██
-     2  o   ·   ·   ·   ·▀█▄·   ·   ·   ·   ·   ·
-        │                  ██
-     1  o   ·   ·   ·   ·   ▀█▄ ·   ·   ·   ·   ·
-        │                     ██
-     0  *───o───o───o───o───o──▀A───o───o───o───o
-        0   1   2   3   4   5   6   7   8   9   10
-
-    beam brace1: 11 holes, hole 1 at (6, 0), toward (0, 8), layer 1
-    pin base 7 to brace1 1      # A at (6, 0), layers 1 to 2
-    pin left 9 to brace1 11     # B at (0, 8), layers 1 to 3
-
-  Brace 2: base to right, one beam, 3 parts
-    Slope: 36.9° rising from end to end, 8.1° off
-    Shape: a 3-4-5 triangle
-    Parts: 1 beam of 7 holes, 1 pin of 2 layers, 1 pin of 3 layers
-
-     8  ·   ·   ·   ·   ·   ·   ·   ·   o   ·
-                                        │
-     7  ·   ·   ·   ·   ·   ·   ·   ·   o   ·
-                                        │
-     6  ·   ·   ·   ·   ·   ·   ·   ·   o   ·
-                                        │
-     5  ·   ·   ·   ·   ·   ·   ·   ·   o   ·
-                                        │
-     4  ·   ·   ·   ·   ·   ·   ·   ·   o   ·
-                                        │▄▄█
-     3  ·   ·   ·   ·   ·   ·   ·   ·  ▄B▀  ·
-                                    ▄█▀▀│
-     2  ·   ·   ·   ·   ·   ·   ·▄▄█▀   o   ·
-                               ▄█▀      │
-     1  ·   ·   ·   ·   ·   ▄█▀▀·   ·   o   ·
-                         ▄▄█▀           │
-     0  *───o───o───o───A▀──o───o───o───*   ·
-        6   7   8   9   10  11  12  13  14  15
-
-    beam brace2: 7 holes, hole 1 at (10, 0), toward (14, 3), layer 1
-    pin base 11 to brace2 1     # A at (10, 0), layers 1 to 2
-    pin right 4 to brace2 6     # B at (14, 3), layers 1 to 3
-
-  Parts in all: 1 beam of 11 holes, 1 beam of 7 holes, 2 pins of 2 layers, 2 pins of 3 layers
-  The frame is stiff.
-
-  """
-
 test "--stiffen prints each brace on the frame with the earlier ones" with scenarios {
   with_tool(() => {
-    expect run_command("- --stiffen", input: posts) == CommandResult { stdout: posts_plan }
+    expect run_command("- --stiffen", input: posts)
+      == CommandResult { stdout: expected_output("posts_plan") }
   })
 }
 
@@ -477,67 +355,9 @@ test "--stiffen says what still moves when the parts run out" with scenarios {
     spare 2 pins of 3 layers
     """
 
-  expected = """
-    The frame can move in 2 ways.
-      Group 1: low
-      Group 2: high
-      Group 3: left
-      Group 4: right
-      Group 5: flag
-
-    o is a hole, * a pin of the frame, █ the brace, and A to D its pins.
-
-    Brace 1: high to flag, one beam, 3 parts
-      Slope: 53.1° rising from end to end, 0.0° off
-      Shape: a 3-4-5 triangle
-      Parts: 1 beam of 11 holes, 1 pin of 2 layers, 1 pin of 3 layers
-
-      16  ·   ·   ·   ·   ·   ·   ·   ·   ·   ·  ▄█   ·
-                                                ██
-      15  ·   ·   ·   ·   ·   ·   ·   ·   ·   ▄█▀ ·   ·
-                                             ██
-      14  ·   ·   ·   ·   ·   ·   ·   ·   ·▄█▀·   ·   ·
-                                          ██
-      13  ·   ·   ·   ·   ·   ·   ·   · ▄█▀   ·   ·   ·
-                                       ██
-      12  ·   ·   ·   ·   ·   ·   ·  ▄B▀  ·   ·   ·   ·
-                                    ██│
-      11  ·   ·   ·   ·   ·   ·   ▄█▀ o   ·   ·   ·   ·
-                                 ██   │
-      10  ·   ·   ·   ·   ·   ·▄█▀·   o   ·   ·   ·   ·
-                              ██      │
-       9  ·   ·   ·   ·   · ▄█▀   ·   o   ·   ·   ·   ·
-                           ██         │
-       8  ·   ·   ·   *───A▀──o───o───*───o───o───o───*
-                    //                              //
-       7  ·   ·   ·/o ·   ·   ·   ·   ·   ·   ·   ·/o ·
-                 o/                              o/
-       6  ·   ·// ·   ·   ·   ·   ·   ·   ·   ·// ·   ·
-              /o                              /o
-       5  · o/·   ·   ·   ·   ·   ·   ·   · o/·   ·   ·
-           /                               /
-       4  o   ·   ·   ·   ·   ·   ·   ·   o   ·   ·   ·
-          3   4   5   6   7   8   9   10  11  12  13  14
-
-      beam brace1: 11 holes, hole 1 at (7, 8), toward (10, 12), layer 1
-      pin high 2 to brace1 1      # A at (7, 8), layers 1 to 2
-      pin flag 5 to brace1 6      # B at (10, 12), layers 1 to 3
-
-    Parts in all: 1 beam of 11 holes, 1 pin of 2 layers, 1 pin of 3 layers
-    The frame can move in 1 way.
-      Group 1: low
-      Group 2: high, flag, brace1
-      Group 3: left
-      Group 4: right
-    No brace that would stiffen it was found with the parts that are left.
-    Not tried: level or upright braces, and holes between grid points.
-    Another --slope, or --save and then --stiffen on that file, may get further.
-
-    """
-
   with_tool(() => {
     expect run_command("- --stiffen --slope +4/3", input: frame)
-      == CommandResult { exit_code: 1, stdout: expected }
+      == CommandResult { exit_code: 1, stdout: expected_output("flag_plan") }
   })
 }
 
@@ -550,51 +370,9 @@ test "--stiffen uses a splice, and never an elbow" with scenarios {
     spare 6 pins of 2 layers
     """
 
-  expected = """
-    The frame can move in 1 way.
-      Group 1: base
-      Group 2: mast
-
-    o is a hole, * a pin of the frame, █ the brace, and A to D its pins.
-
-    Brace 1: base to mast, two beams spliced in a line, 6 parts
-      Slope: 53.1° falling from end to end, 8.1° off
-      Shape: a 6-8-10 triangle
-      Parts: 2 beams of 7 holes, 4 pins of 2 layers
-
-       8  D▄  ·   ·   ·   ·   ·   ·   ·   ·   ·   ·
-          │██
-       7  o ▀█▄   ·   ·   ·   ·   ·   ·   ·   ·   ·
-          │   ██
-       6  o   ·▀█▄·   ·   ·   ·   ·   ·   ·   ·   ·
-          │      ██
-       5  o   ·   ▀█C ·   ·   ·   ·   ·   ·   ·   ·
-          │         ██
-       4  o   ·   ·  ▀█▄  ·   ·   ·   ·   ·   ·   ·
-          │            ██
-       3  o   ·   ·   · B█▄   ·   ·   ·   ·   ·   ·
-          │               ██
-       2  o   ·   ·   ·   ·▀█▄·   ·   ·   ·   ·   ·
-          │                  ██
-       1  o   ·   ·   ·   ·   ▀█▄ ·   ·   ·   ·   ·
-          │                     ██
-       0  *───o───o───o───o───o──▀A───o───o───o───o
-          0   1   2   3   4   5   6   7   8   9   10
-
-      beam brace1: 7 holes, hole 1 at (6, 0), toward (0, 8), layer 2
-      beam brace2: 7 holes, hole 1 at (0, 8), toward (6, 0), layer 1
-      pin base 7 to brace1 1      # A at (6, 0), layers 1 to 2
-      pin brace1 5 to brace2 7    # B, layers 1 to 2
-      pin brace1 7 to brace2 5    # C, layers 1 to 2
-      pin mast 9 to brace2 1      # D at (0, 8), layers 1 to 2
-
-    Parts in all: 2 beams of 7 holes, 4 pins of 2 layers
-    The frame is stiff.
-
-    """
-
   with_tool(() => {
-    expect run_command("- --stiffen", input: frame) == CommandResult { stdout: expected }
+    expect run_command("- --stiffen", input: frame)
+      == CommandResult { stdout: expected_output("splice_plan") }
   })
 }
 
@@ -625,7 +403,7 @@ test "--stiffen refuses what's only for two members, and a frame with no beams" 
 test "--stiffen --svg draws the plan's braces, if there are any" with scenarios {
   with_tool(() => {
     expect run_command("- --stiffen --svg plan.svg", input: posts)
-      == CommandResult { stdout: posts_plan }
+      == CommandResult { stdout: expected_output("posts_plan") }
     svg = read_file("plan.svg") else panic("it wasn't drawn")
     (first, some(second)) = svg.cut_text(">Brace 2: base to right, one beam, 3 parts<")
       else panic("the second brace has no title")
@@ -664,7 +442,7 @@ test "--save writes the braced frame, to a new file or an empty one" with scenar
     write_file("frame.txt", posts)
     if is_there { write_file("braced.txt", "") }
     expect run_command("frame.txt --stiffen --save braced.txt")
-      == CommandResult { stdout: posts_plan }
+      == CommandResult { stdout: expected_output("posts_plan") }
     expect read_file("braced.txt") == expected and read_file("frame.txt") == posts
     expect run_command("braced.txt --check").exit_code == 0
     expect run_command("braced.txt base right") == CommandResult {
@@ -765,45 +543,10 @@ test "--long-pins lets a pin of 3 layers stand in for one of 2" with scenarios {
     spare 2 pins of 3 layers
     """
 
-  expected = """
-    Braces from base to mast, for a slope of 36.9°
-    o is a hole, * a pin of the frame, █ the brace, and A to D its pins.
-
-    Option 1: one beam, 3 parts
-      Slope: 36.9° falling from end to end, 0.0° off
-      Shape: a 3-4-5 triangle
-      Parts: 1 beam of 7 holes, 2 pins of 3 layers
-
-       8  ·   o   ·   ·   ·   ·   ·   ·   ·   ·
-              │
-       7  ·   o   ·   ·   ·   ·   ·   ·   ·   ·
-              │
-       6  ·   o   ·   ·   ·   ·   ·   ·   ·   ·
-              │
-       5  ·   o   ·   ·   ·   ·   ·   ·   ·   ·
-              │
-       4  ·   o   ·   ·   ·   ·   ·   ·   ·   ·
-           █▄▄│
-       3  ·  ▀B▄  ·   ·   ·   ·   ·   ·   ·   ·
-              │▀▀█▄
-       2  ·   o   ▀█▄▄·   ·   ·   ·   ·   ·   ·
-              │      ▀█▄
-       1  ·   o   ·   ·▀▀█▄   ·   ·   ·   ·   ·
-              │           ▀█▄▄
-       0  ·   *───o───o───o──▀A───o───o───o───o
-          -1  0   1   2   3   4   5   6   7   8
-
-      beam brace1: 7 holes, hole 1 at (4, 0), toward (0, 3), layer 3
-      pin base 5 to brace1 1      # A at (4, 0), layers 1 to 3
-      pin mast 4 to brace1 6, 3 layers long  # B at (0, 3), layers 2 to 4
-
-
-    """
-
   with_tool(() => {
     write_file("frame.txt", frame)
     expect run_command("frame.txt base mast --slope 3/4 --top 1 --long-pins")
-      == CommandResult { stdout: expected }
+      == CommandResult { stdout: expected_output("corner_stand_in") }
   })
 }
 
@@ -838,35 +581,10 @@ test "--long-pins shows a brace with exact pins if it can" with scenarios {
     spare 2 pins of 3 layers
     """
 
-  expected = """
-    Braces from low to high, for a slope of 36.9° rising
-    o is a hole, * a pin of the frame, █ the brace, and A to D its pins.
-
-    Option 1: one beam, 3 parts
-      Slope: 36.9° rising from end to end, 0.0° off
-      Shape: a 3-4-5 triangle
-      Parts: 1 beam of 6 holes, 2 pins of 3 layers
-
-      3  o───o───o───o──▄B
-                     ▄█▀▀
-      2  ·   ·   ·▄▄█▀   ·
-                ▄█▀
-      1  ·   ▄█▀▀·   ·   ·
-          ▄▄█▀
-      0  A▀──o───o───o───o
-         0   1   2   3   4
-
-      beam brace1: 6 holes, hole 1 at (0, 0), toward (4, 3), layer 4
-      pin low 1 to brace1 1       # A at (0, 0), layers 2 to 4
-      pin high 5 to brace1 6      # B at (4, 3), layers 2 to 4
-
-
-    """
-
   with_tool(() => {
     write_file("frame.txt", frame)
     expect run_command("frame.txt low high --slope +3/4 --top 1 --long-pins")
-      == CommandResult { stdout: expected }
+      == CommandResult { stdout: expected_output("exact_pins") }
   })
 }
 
@@ -880,35 +598,10 @@ test "--long-pins takes the least extra length, and gives A the shorter pin" wit
     spare 1 pin of 2 layers
     """
 
-  expected = """
-    Braces from low to high, for a slope of 36.9° rising
-    o is a hole, * a pin of the frame, █ the brace, and A to D its pins.
-
-    Option 1: one beam, 3 parts
-      Slope: 36.9° rising from end to end, 0.0° off
-      Shape: a 3-4-5 triangle
-      Parts: 1 beam of 6 holes, 1 pin of 4 layers, 1 pin of 5 layers
-
-      3  o───o───o───o──▄B
-                     ▄█▀▀
-      2  ·   ·   ·▄▄█▀   ·
-                ▄█▀
-      1  ·   ▄█▀▀·   ·   ·
-          ▄▄█▀
-      0  A▀──o───o───o───o
-         0   1   2   3   4
-
-      beam brace1: 6 holes, hole 1 at (0, 0), toward (4, 3), layer 4
-      pin low 1 to brace1 1       # A at (0, 0), layers 1 to 4
-      pin high 5 to brace1 6, 5 layers long  # B at (4, 3), layers 1 to 5
-
-
-    """
-
   with_tool(() => {
     write_file("frame.txt", frame)
     expect run_command("frame.txt low high --slope +3/4 --top 1 --long-pins")
-      == CommandResult { stdout: expected }
+      == CommandResult { stdout: expected_output("least_extra") }
   })
 }
 
@@ -921,48 +614,10 @@ test "--long-pins may use stand-ins in the middle of a splice" with scenarios {
     spare 3 pins of 3 layers
     """
 
-  expected = """
-    Braces from low to high, for a slope of 53.1° rising
-    o is a hole, * a pin of the frame, █ the brace, and A to D its pins.
-
-    Option 1: two beams spliced in a line, 6 parts
-      Slope: 53.1° rising from end to end, 0.0° off
-      Shape: a 6-8-10 triangle
-      Parts: 2 beams of 7 holes, 1 pin of 2 layers, 3 pins of 3 layers
-
-      8  o───o───o───o───o───o──▄D
-                               ██
-      7  ·   ·   ·   ·   ·   ▄█▀ ·
-                            ██
-      6  ·   ·   ·   ·   ·▄█▀·   ·
-                         ██
-      5  ·   ·   ·   · C█▀   ·   ·
-                      ██
-      4  ·   ·   ·  ▄█▀  ·   ·   ·
-                   ██
-      3  ·   ·   ▄█B ·   ·   ·   ·
-                ██
-      2  ·   ·▄█▀·   ·   ·   ·   ·
-             ██
-      1  · ▄█▀   ·   ·   ·   ·   ·
-          ██
-      0  A▀──o───o───o───o───o───o
-         0   1   2   3   4   5   6
-
-      beam brace1: 7 holes, hole 1 at (0, 0), toward (6, 8), layer 2
-      beam brace2: 7 holes, hole 1 at (6, 8), toward (0, 0), layer 3
-      pin low 1 to brace1 1       # A at (0, 0), layers 1 to 2
-      pin brace1 5 to brace2 7, 3 layers long  # B, layers 2 to 4
-      pin brace1 7 to brace2 5, 3 layers long  # C, layers 2 to 4
-      pin high 7 to brace2 1      # D at (6, 8), layers 1 to 3
-
-
-    """
-
   with_tool(() => {
     write_file("frame.txt", frame)
     expect run_command("frame.txt low high --slope +4/3 --top 1 --straight --long-pins")
-      == CommandResult { stdout: expected }
+      == CommandResult { stdout: expected_output("splice_stand_ins") }
   })
 }
 
@@ -981,79 +636,10 @@ test "--stiffen --long-pins names and saves the pins that are really used" with 
 
     """
 
-  expected = """
-    The frame can move in 2 ways.
-      Group 1: base
-      Group 2: left
-      Group 3: right
-
-    o is a hole, * a pin of the frame, █ the brace, and A to D its pins.
-
-    Brace 1: base to left, one beam, 3 parts
-      Slope: 53.1° falling from end to end, 8.1° off
-      Shape: a 6-8-10 triangle
-      Parts: 1 beam of 11 holes, 1 pin of 2 layers, 1 pin of 3 layers
-
-       8  B▄  ·   ·   ·   ·   ·   ·   ·   ·   ·   ·
-          │██
-       7  o ▀█▄   ·   ·   ·   ·   ·   ·   ·   ·   ·
-          │   ██
-       6  o   ·▀█▄·   ·   ·   ·   ·   ·   ·   ·   ·
-          │      ██
-       5  o   ·   ▀█▄ ·   ·   ·   ·   ·   ·   ·   ·
-          │         ██
-       4  o   ·   ·  ▀█▄  ·   ·   ·   ·   ·   ·   ·
-          │            ██
-       3  o   ·   ·   · ▀█▄   ·   ·   ·   ·   ·   ·
-          │               ██
-       2  o   ·   ·   ·   ·▀█▄·   ·   ·   ·   ·   ·
-          │                  ██
-       1  o   ·   ·   ·   ·   ▀█▄ ·   ·   ·   ·   ·
-          │                     ██
-       0  *───o───o───o───o───o──▀A───o───o───o───o
-          0   1   2   3   4   5   6   7   8   9   10
-
-      beam brace1: 11 holes, hole 1 at (6, 0), toward (0, 8), layer 1
-      pin base 7 to brace1 1      # A at (6, 0), layers 1 to 2
-      pin left 9 to brace1 11     # B at (0, 8), layers 1 to 3
-
-    Brace 2: base to right, one beam, 3 parts
-      Slope: 36.9° rising from end to end, 8.1° off
-      Shape: a 3-4-5 triangle
-      Parts: 1 beam of 7 holes, 2 pins of 3 layers
-
-       8  ·   ·   ·   ·   ·   ·   ·   ·   o   ·
-                                          │
-       7  ·   ·   ·   ·   ·   ·   ·   ·   o   ·
-                                          │
-       6  ·   ·   ·   ·   ·   ·   ·   ·   o   ·
-                                          │
-       5  ·   ·   ·   ·   ·   ·   ·   ·   o   ·
-                                          │
-       4  ·   ·   ·   ·   ·   ·   ·   ·   o   ·
-                                          │▄▄█
-       3  ·   ·   ·   ·   ·   ·   ·   ·  ▄B▀  ·
-                                      ▄█▀▀│
-       2  ·   ·   ·   ·   ·   ·   ·▄▄█▀   o   ·
-                                 ▄█▀      │
-       1  ·   ·   ·   ·   ·   ▄█▀▀·   ·   o   ·
-                           ▄▄█▀           │
-       0  *───o───o───o───A▀──o───o───o───*   ·
-          6   7   8   9   10  11  12  13  14  15
-
-      beam brace2: 7 holes, hole 1 at (10, 0), toward (14, 3), layer 1
-      pin base 11 to brace2 1, 3 layers long  # A at (10, 0), layers 1 to 3
-      pin right 4 to brace2 6     # B at (14, 3), layers 1 to 3
-
-    Parts in all: 1 beam of 11 holes, 1 beam of 7 holes, 1 pin of 2 layers, 3 pins of 3 layers
-    The frame is stiff.
-
-    """
-
   with_tool(() => {
     write_file("frame.txt", frame)
     expect run_command("frame.txt --stiffen --long-pins --save braced.txt")
-      == CommandResult { stdout: expected }
+      == CommandResult { stdout: expected_output("posts_plan_stand_in") }
     expect run_command("braced.txt --check") == CommandResult { stdout: "The frame is stiff.\n" }
     expect read_file("braced.txt")
       == frame.replace("spare 1", "spare 0").replace("spare 3", "spare 0") + """
@@ -1170,84 +756,9 @@ test "a plan that stops short says how to get further" with scenarios {
     spare 6 pins of 3 layers
     """
 
-  expected = """
-    The frame can move in 3 ways.
-      Group 1: base
-      Group 2: top
-
-    o is a hole, * a pin of the frame, █ the brace, and A to D its pins.
-
-    Brace 1: base to top, one beam, 3 parts
-      Slope: 53.1° rising from end to end, 8.1° off
-      Shape: a 6-8-10 triangle
-      Parts: 1 beam of 11 holes, 1 pin of 3 layers, 1 pin of 2 layers
-
-      8  ·   ·   ·   ·   ·   ·  ▄B
-                               ██│
-      7  ·   ·   ·   ·   ·   ▄█▀ o
-                            ██   │
-      6  ·   ·   ·   ·   ·▄█▀·   o
-                         ██      │
-      5  ·   ·   ·   · ▄█▀   ·   o
-                      ██         │
-      4  ·   ·   ·  ▄█▀  ·   ·   o
-                   ██
-      3  ·   ·   ▄█▀ ·   ·   ·   ·
-                ██
-      2  ·   ·▄█▀·   ·   ·   ·   ·
-             ██
-      1  · ▄█▀   ·   ·   ·   ·   ·
-          ██
-      0  A▀──o───o───o───o───o───o
-         0   1   2   3   4   5   6
-
-      beam brace1: 11 holes, hole 1 at (0, 0), toward (6, 8), layer 3
-      pin base 1 to brace1 1      # A at (0, 0), layers 1 to 3
-      pin top 5 to brace1 11      # B at (6, 8), layers 2 to 3
-
-    Brace 2: base to top, one beam, 3 parts
-      Slope: 53.1° rising from end to end, 8.1° off
-      Shape: a 3-4-5 triangle
-      Parts: 1 beam of 11 holes, 1 pin of 3 layers, 1 pin of 2 layers
-
-      8  ·   ·   ·   ·   ·   ·   *   ·   ·  ▄█
-                               //│         ██
-      7  ·   ·   ·   ·   ·   ·/o o   ·   ▄█▀ ·
-                            o/   │      ██
-      6  ·   ·   ·   ·   ·// ·   o   ·▄█▀·   ·
-                         /o      │   ██
-      5  ·   ·   ·   · o/·   ·   o ▄█▀   ·   ·
-                      /          │██
-      4  ·   ·   ·   o   ·   ·  ▄B▀  ·   ·   ·
-                    /          ██
-      3  ·   ·   ·/o ·   ·   ▄█▀ ·   ·   ·   ·
-                o/          ██
-      2  ·   · //·   ·   ·▄█▀·   ·   ·   ·   ·
-             /o          ██
-      1  · o/·   ·   · ▄█▀   ·   ·   ·   ·   ·
-          //          ██
-      0  *───o───o───A▀──o───o───o   ·   ·   ·
-         0   1   2   3   4   5   6   7   8   9
-
-      beam brace2: 11 holes, hole 1 at (3, 0), toward (6, 4), layer 3
-      pin base 4 to brace2 1      # A at (3, 0), layers 1 to 3
-      pin top 1 to brace2 6       # B at (6, 4), layers 2 to 3
-
-    Parts in all: 2 beams of 11 holes, 2 pins of 3 layers, 2 pins of 2 layers
-    The frame can move in 1 way.
-      Group 1: base
-      Group 2: top
-      Group 3: brace1
-      Group 4: brace2
-    No brace that would stiffen it was found with the parts that are left.
-    Not tried: level or upright braces, and holes between grid points.
-    Another --slope, or --save and then --stiffen on that file, may get further.
-
-    """
-
   with_tool(() => {
     expect run_command("- --stiffen --save half", input: frame)
-      == CommandResult { exit_code: 1, stdout: expected }
+      == CommandResult { exit_code: 1, stdout: expected_output("plan_stops_short") }
     expect run_command("half --stiffen").exit_code == 0
   })
 }
@@ -1318,95 +829,19 @@ test "a list of elbows points to --straight, if that has a splice" with scenario
     spare 6 pins of 2 layers
     """
 
-  elbow = """
-    Braces from base to mast, for a slope of 45.0°
-    o is a hole, * a pin of the frame, █ the brace, and A to D its pins.
-
-    Option 1: two beams with an elbow, 5 parts
-      Slope: 45.0° falling from end to end, 0.0° off
-      Shape: a 3-4-5 triangle, then a 3-4-5 triangle
-      Parts: 2 beams of 7 holes, 3 pins of 2 layers
-      The elbow at B is a hinge, so this won't stiffen the frame by itself.
-
-       8  o   ·   ·   ·   ·   ·   ·   ·   ·   ·   ·
-          │
-       7  C▄  ·   ·   ·   ·   ·   ·   ·   ·   ·   ·
-          │██
-       6  o ▀█▄   ·   ·   ·   ·   ·   ·   ·   ·   ·
-          │   ██
-       5  o   ·▀█▄·   ·   ·   ·   ·   ·   ·   ·   ·
-          │      ██
-       4  o   ·   ▀█▄ ·   ·   ·   ·   ·   ·   ·   ·
-          │        ███
-       3  o   ·   ·  ▀B▄  ·   ·   ·   ·   ·   ·   ·
-          │            ███▄
-       2  o   ·   ·   · ▀▀▀█▄▄·   ·   ·   ·   ·   ·
-          │                  ▀█▄
-       1  o   ·   ·   ·   ·   ·▀▀█▄   ·   ·   ·   ·
-          │                       ▀█▄▄
-       0  *───o───o───o───o───o───o──▀A───o───o───o
-          0   1   2   3   4   5   6   7   8   9   10
-
-      beam brace1: 7 holes, hole 1 at (7, 0), toward (3, 3), layer 2
-      beam brace2: 7 holes, hole 1 at (0, 7), toward (3, 3), layer 1
-      pin base 8 to brace1 1      # A at (7, 0), layers 1 to 2
-      pin brace1 6 to brace2 6    # B at (3, 3), layers 1 to 2
-      pin mast 8 to brace2 1      # C at (0, 7), layers 1 to 2
-
-
-    """
-
-  splice = """
-    Braces from base to mast, for a slope of 45.0°
-    o is a hole, * a pin of the frame, █ the brace, and A to D its pins.
-
-    Option 1: two beams spliced in a line, 6 parts
-      Slope: 53.1° falling from end to end, 8.1° off
-      Shape: a 6-8-10 triangle
-      Parts: 2 beams of 7 holes, 4 pins of 2 layers
-
-       8  D▄  ·   ·   ·   ·   ·   ·   ·   ·   ·   ·
-          │██
-       7  o ▀█▄   ·   ·   ·   ·   ·   ·   ·   ·   ·
-          │   ██
-       6  o   ·▀█▄·   ·   ·   ·   ·   ·   ·   ·   ·
-          │      ██
-       5  o   ·   ▀█C ·   ·   ·   ·   ·   ·   ·   ·
-          │         ██
-       4  o   ·   ·  ▀█▄  ·   ·   ·   ·   ·   ·   ·
-          │            ██
-       3  o   ·   ·   · B█▄   ·   ·   ·   ·   ·   ·
-          │               ██
-       2  o   ·   ·   ·   ·▀█▄·   ·   ·   ·   ·   ·
-          │                  ██
-       1  o   ·   ·   ·   ·   ▀█▄ ·   ·   ·   ·   ·
-          │                     ██
-       0  *───o───o───o───o───o──▀A───o───o───o───o
-          0   1   2   3   4   5   6   7   8   9   10
-
-      beam brace1: 7 holes, hole 1 at (6, 0), toward (0, 8), layer 2
-      beam brace2: 7 holes, hole 1 at (0, 8), toward (6, 0), layer 1
-      pin base 7 to brace1 1      # A at (6, 0), layers 1 to 2
-      pin brace1 5 to brace2 7    # B, layers 1 to 2
-      pin brace1 7 to brace2 5    # C, layers 1 to 2
-      pin mast 9 to brace2 1      # D at (0, 8), layers 1 to 2
-
-
-    """
-
   with_tool(() => {
     write_file("out.svg", "{drawn_by}\n<svg xmlns='http://www.w3.org/2000/svg'/>\n")
     expect run_command("- base mast --top 1 --svg out.svg", input: frame)
-      == CommandResult { stdout: elbow + all_elbows }
+      == CommandResult { stdout: expected_output("elbow") + all_elbows }
     expect read_file("out.svg") is some(svg)
       and svg.contains("an elbow")
       and not svg.contains("--straight")
     expect run_command("- base mast --top 1 --straight --svg out.svg", input: frame)
-      == CommandResult { stdout: splice }
+      == CommandResult { stdout: expected_output("splice") }
 
     // A splice takes four pins.
     expect run_command("- base mast --top 1", input: frame.replace("6 pins", "3 pins"))
-      == CommandResult { stdout: elbow }
+      == CommandResult { stdout: expected_output("elbow") }
   })
 }
 

@@ -1,0 +1,35 @@
+// The tests in this folder run the real main on a simulated machine. This is what they share.
+
+import server/scenarios { CommandResult }
+import ../helpers { corner }
+import ../main
+
+pub const stocked = """
+  {corner}
+  spare 2 beams of 7 holes
+  spare 4 pins of 2 layers
+  spare 1 pin of 3 layers
+  """
+
+// Runs the scene on a machine that has the program and these files.
+pub fn with_tool(scene: fn()) {
+  files: [(Str, [u8])] = [
+    ("corner", stocked),
+    ("bare", corner),
+    ("bad", "\npin a"),
+    ("binary", [0xff]),
+  ]
+  scenarios.run(main.main, autostart: false, files: files, scene)
+}
+
+pub fn refusal(message: Str) -> CommandResult {
+  CommandResult { exit_code: 2, stderr: "braces: {message}\n" }
+}
+
+const expected_files = embed "expected/"
+
+// The text of expected/NAME.txt.
+pub fn expected_output(name: Str) -> Str {
+  expected_files.first_where(file => file.0 == "{name}.txt")?.1.utf8()
+    else panic("there's no expected output named {name}")
+}
