@@ -1,7 +1,7 @@
 // How the command refuses bad input. The tests of each job and option are in command/.
 
 import server/scenarios { run_command, write_file }
-import ./command/tool { refusal, with_tool }
+import ./command/tool { base_and_mast, refusal, with_tool }
 
 test "without --check or --stiffen, two beams have to be named" with scenarios {
   with_tool(() => {
@@ -28,9 +28,7 @@ test "exits with 2 for bad input" with scenarios {
 
 test "a pin that's too short for its holes is refused" with scenarios {
   frame = """
-    beam base: 11 holes, hole 1 at (0, 0), toward (10, 0), layer 1
-    beam mast: 9 holes, hole 1 at (0, 0), toward (0, 8), layer 3
-    pin base 1 to mast 1, 2 layers long
+    {base_and_mast.replace("layer 2", "layer 3")}, 2 layers long
     spare 1 beam of 7 holes
     spare 2 pins of 3 layers
     """

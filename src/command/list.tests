@@ -6,7 +6,7 @@ import ../printout { build_each }
 import ../samples { Layout, Sample, short_of_pins }
 import ../search { Request, find_options }
 import ../search_model { unrestricted_singles }
-import ./tool { drawn_by, expected_output, stocked, with_tool }
+import ./tool { base_and_mast, drawn_by, expected_output, stocked, with_tool }
 
 test "prints the best option, from a file or from standard input" with scenarios {
   with_tool(() => {
@@ -147,9 +147,7 @@ const all_elbows = "These are all elbows. Use --straight to see braces with no h
 
 test "a list of elbows points to --straight, if that has a splice" with scenarios {
   frame = """
-    beam base: 11 holes, hole 1 at (0, 0), toward (10, 0), layer 1
-    beam mast: 9 holes, hole 1 at (0, 0), toward (0, 8), layer 2
-    pin base 1 to mast 1
+    {base_and_mast}
     spare 2 beams of 7 holes
     spare 1 beam of 5 holes
     spare 6 pins of 2 layers

@@ -1,13 +1,11 @@
 // --long-pins lets a longer pin stand in for a shorter one.
 
 import server/scenarios { CommandResult, read_file, run_command, write_file }
-import ./tool { expected_output, with_tool }
+import ./tool { base_and_mast, expected_output, posts, posts_braces, with_tool }
 
 test "--long-pins lets a pin of 3 layers stand in for one of 2" with scenarios {
   frame = """
-    beam base: 11 holes, hole 1 at (0, 0), toward (10, 0), layer 1
-    beam mast: 9 holes, hole 1 at (0, 0), toward (0, 8), layer 2
-    pin base 1 to mast 1
+    {base_and_mast}
     spare 1 beam of 7 holes
     spare 2 pins of 3 layers
     """
@@ -22,9 +20,7 @@ test "--long-pins lets a pin of 3 layers stand in for one of 2" with scenarios {
 test "a frame may give a pin's exact length, and nothing stands in without --long-pins"
     with scenarios {
   frame = """
-    beam base: 11 holes, hole 1 at (0, 0), toward (10, 0), layer 1
-    beam mast: 9 holes, hole 1 at (0, 0), toward (0, 8), layer 2
-    pin base 1 to mast 1, 2 layers long
+    {base_and_mast}, 2 layers long
     spare 1 beam of 7 holes
     spare 2 pins of 3 layers
     """
@@ -108,34 +104,22 @@ test "a stand-in's extra length needs room, and may stick out above the last lay
 }
 
 test "--stiffen --long-pins names and saves the pins that are really used" with scenarios {
-  frame = """
-    # Two posts that swing on a base.
-    beam base: 15 holes, hole 1 at (0, 0), toward (14, 0), layer 2
-    beam left: 9 holes, hole 1 at (0, 0), toward (0, 8), layer 3
-    beam right: 9 holes, hole 1 at (14, 0), toward (14, 8), layer 3
-    pin base 1 to left 1
-    pin base 15 to right 1
-    spare 1 beam of 11 holes
-    spare 1 beam of 7 holes
-    spare 1 pin of 2 layers
-    spare 3 pins of 3 layers
-
-    """
+  // There's one short pin too few, so the posts' second brace takes a stand-in at A.
+  frame = posts.replace("2 pins of 3", "3 pins of 3").replace("3 pins of 2", "1 pin of 2")
+  exact = "pin base 11 to brace2 1     # A at (10, 0), layers 1 to 2"
+  stand_in = "pin base 11 to brace2 1, 3 layers long  # A at (10, 0), layers 1 to 3"
+  plan = expected_output("posts_plan")
+    .replace(exact, stand_in)
+    .replace("7 holes, 1 pin of 2 layers, 1 pin of 3 layers", "7 holes, 2 pins of 3 layers")
+    .replace("2 pins of 2 layers, 2 pins of 3 layers", "1 pin of 2 layers, 3 pins of 3 layers")
 
   with_tool(() => {
     write_file("frame.txt", frame)
     expect run_command("frame.txt --stiffen --long-pins --save braced.txt")
-      == CommandResult { stdout: expected_output("posts_plan_stand_in") }
+      == CommandResult { stdout: plan }
     expect run_command("braced.txt --check") == CommandResult { stdout: "The frame is stiff.\n" }
     expect read_file("braced.txt")
-      == frame.replace("spare 1", "spare 0").replace("spare 3", "spare 0") + """
-        beam brace1: 11 holes, hole 1 at (6, 0), toward (0, 8), layer 1
-        pin base 7 to brace1 1      # A at (6, 0), layers 1 to 2
-        pin left 9 to brace1 11     # B at (0, 8), layers 1 to 3
-        beam brace2: 7 holes, hole 1 at (10, 0), toward (14, 3), layer 1
-        pin base 11 to brace2 1, 3 layers long  # A at (10, 0), layers 1 to 3
-        pin right 4 to brace2 6     # B at (14, 3), layers 1 to 3
-
-        """
+      == frame.replace("spare 1", "spare 0").replace("spare 3", "spare 0")
+        + posts_braces.replace(exact, stand_in)
   })
 }

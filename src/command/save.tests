@@ -3,22 +3,14 @@
 import sim
 import server/scenarios { CommandResult, check_concurrent, read_file, run_command, write_file }
 import ../helpers { corner }
-import ./tool { expected_output, posts, refusal, stocked, with_tool }
+import ./tool { expected_output, posts, posts_braces, refusal, stocked, with_tool }
 
 test "--save writes the braced frame, to a new file or an empty one" with scenarios {
   expected = posts
       .replace("spare 1 beam", "spare 0 beam")
       .replace("spare 3 pins of 2", "spare 1 pins of 2")
       .replace("spare 2 pins of 3", "spare 0 pins of 3")
-    + """
-      beam brace1: 11 holes, hole 1 at (6, 0), toward (0, 8), layer 1
-      pin base 7 to brace1 1      # A at (6, 0), layers 1 to 2
-      pin left 9 to brace1 11     # B at (0, 8), layers 1 to 3
-      beam brace2: 7 holes, hole 1 at (10, 0), toward (14, 3), layer 1
-      pin base 11 to brace2 1     # A at (10, 0), layers 1 to 2
-      pin right 4 to brace2 6     # B at (14, 3), layers 1 to 3
-
-      """
+    + posts_braces
 
   is_there = each(false, true)
   with_tool(() => {

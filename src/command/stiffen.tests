@@ -2,7 +2,7 @@
 
 import server/scenarios { CommandResult, run_command }
 import ../samples { linkage }
-import ./tool { expected_output, posts, refusal, with_tool }
+import ./tool { base_and_mast, expected_output, posts, refusal, with_tool }
 
 test "--stiffen prints each brace on the frame with the earlier ones" with scenarios {
   with_tool(() => {
@@ -38,9 +38,7 @@ test "--stiffen adds nothing to a stiff frame" with scenarios {
 
 test "--stiffen uses a splice, and never an elbow" with scenarios {
   frame = """
-    beam base: 11 holes, hole 1 at (0, 0), toward (10, 0), layer 1
-    beam mast: 9 holes, hole 1 at (0, 0), toward (0, 8), layer 2
-    pin base 1 to mast 1
+    {base_and_mast}
     spare 2 beams of 7 holes
     spare 6 pins of 2 layers
     """

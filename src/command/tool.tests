@@ -11,6 +11,13 @@ pub const stocked = """
   spare 1 pin of 3 layers
   """
 
+// It has no spares. Its last line is the pin's, so a length can follow.
+pub const base_and_mast = """
+  beam base: 11 holes, hole 1 at (0, 0), toward (10, 0), layer 1
+  beam mast: 9 holes, hole 1 at (0, 0), toward (0, 8), layer 2
+  pin base 1 to mast 1
+  """
+
 pub const posts = """
   # Two posts that swing on a base.
   beam base: 15 holes, hole 1 at (0, 0), toward (14, 0), layer 2
@@ -23,6 +30,17 @@ pub const posts = """
   spare 1 beam of 7 holes
   spare 3 pins of 2 layers
   spare 2 pins of 3 layers
+
+  """
+
+// The lines that --save adds to the posts.
+pub const posts_braces = """
+  beam brace1: 11 holes, hole 1 at (6, 0), toward (0, 8), layer 1
+  pin base 7 to brace1 1      # A at (6, 0), layers 1 to 2
+  pin left 9 to brace1 11     # B at (0, 8), layers 1 to 3
+  beam brace2: 7 holes, hole 1 at (10, 0), toward (14, 3), layer 1
+  pin base 11 to brace2 1     # A at (10, 0), layers 1 to 2
+  pin right 4 to brace2 6     # B at (14, 3), layers 1 to 3
 
   """
 
