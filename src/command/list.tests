@@ -46,41 +46,37 @@ test "--every-place shows a brace at each hole that it can slide to" with scenar
   })
 }
 
+fn member_names(sample: Sample) -> Text {
+  "{sample.frame.names[sample.start]} {sample.frame.names[sample.end]}"
+}
+
 test "what's printed builds the options that were asked for, and describes them truly"
     with scenarios {
   set_time_limit(120s)
-  (every_place, straight) = (each(false, true), each(false, true))
-  flags =
-    "{if every_place { " --every-place" } else { "" }}{if straight { " --straight" } else { "" }}"
-  with_tool(() => {
-    for layout in Layout.all {
-      for seed in 0..300 {
-        sample = Sample(layout, seed)
-        members = "{sample.frame.names[sample.start]} {sample.frame.names[sample.end]}"
-        outcome = run_command("- {members} -s 30deg -n 1000{flags}", input: sample.text)
-        request = Request { ..sample.request("30deg"), every_place, straight }
-        wanted = find_options(sample.frame, request).map(option => option.brace.assembly)
-        expect outcome.exit_code == if wanted.is_empty() { 1 } else { 0 }
-        expect build_each(sample, outcome.stdout, 30.0) == wanted
-      }
-    }
-  })
-}
+  (every_place, straight, long_pins) = (each(false, true), each(false, true), each(false, true))
+  var flags = "-s 30deg -n 1000"
+  if every_place { flags.add(" --every-place") }
+  if straight { flags.add(" --straight") }
+  if long_pins { flags.add(" --long-pins") }
 
-test "what's printed with --long-pins builds the options, and describes them truly" with scenarios {
-  set_time_limit(120s)
+  samples = if long_pins {
+    List.filled_by(600, seed => short_of_pins(seed))
+  } else {
+    Layout.all.flat_map(layout => List.filled_by(300, seed => Sample(layout, seed)))
+  }
+
   with_tool(() => {
-    for seed in 0..600 {
-      sample = short_of_pins(seed)
-      outcome = run_command("- low high -s 30deg -n 1000 --long-pins", input: sample.text)
-      wanted = find_options(sample.frame, sample.request()).map(option => option.brace.assembly)
+    for sample in samples {
+      outcome = run_command("- {member_names(sample)} {flags}", input: sample.text)
+      request = Request { ..sample.request("30deg"), every_place, straight }
+      wanted = find_options(sample.frame, request).map(option => option.brace.assembly)
       expect outcome.exit_code == if wanted.is_empty() { 1 } else { 0 }
       expect build_each(sample, outcome.stdout, 30.0) == wanted
     }
   })
 }
 
-test "exits with 1 if nothing fits, and says what would help" with scenarios {
+test "exits with 1 if no brace is found, and says what would help" with scenarios {
   with_tool(() => {
     expect run_command("bare base mast") == CommandResult {
       exit_code: 1,
@@ -127,8 +123,7 @@ test "if nothing is found where a beam would fit, the printout says that its kin
     var kinds = Set<Text>()
     for seed in 0..2000 {
       sample = Sample(:scattered, seed)
-      members = "{sample.frame.names[sample.start]} {sample.frame.names[sample.end]}"
-      outcome = run_command("- {members}", input: sample.text)
+      outcome = run_command("- {member_names(sample)}", input: sample.text)
       if outcome.exit_code == 0 { continue }
 
       untried = outcome.stdout.cut_text("\nNot tried: ").1 else ""

@@ -72,7 +72,7 @@ test "--stiffen says what still moves when the parts run out" with scenarios {
   })
 }
 
-test "--stiffen says just once what moves, if no brace fits" with scenarios {
+test "--stiffen says just once what moves, if no brace is found" with scenarios {
   with_tool(() => {
     expect run_command("bare --stiffen") == CommandResult {
       exit_code: 1,

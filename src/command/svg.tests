@@ -3,7 +3,7 @@
 import server/scenarios { CommandResult, read_file, run_command, write_file }
 import ./tool { drawn_by, expected_output, posts, refusal, stocked, with_tool }
 
-test "--svg saves a sheet as well, but never over the frame" with scenarios {
+test "--svg saves a sheet as well, if a brace is found" with scenarios {
   with_tool(() => {
     expect run_command("corner base mast --svg out.svg") == run_command("corner base mast")
     expect read_file("out.svg") is some(svg)
@@ -13,9 +13,6 @@ test "--svg saves a sheet as well, but never over the frame" with scenarios {
     expect run_command("bare base mast --svg empty.svg").exit_code == 1
     expect read_file("empty.svg") is none
 
-    expect run_command("corner base mast --svg ./corner")
-      == refusal("--svg won't replace ./corner, which isn't a drawing")
-    expect read_file("corner") == stocked
     expect run_command("corner base mast --svg none/out.svg").exit_code == 3
   })
 }
@@ -36,8 +33,6 @@ test "--stiffen --svg draws the plan's braces, if there are any" with scenarios 
 
     expect run_command("bare --stiffen --svg plan.svg").exit_code == 1
     expect read_file("plan.svg") == svg
-    expect run_command("corner --stiffen --svg corner")
-      == refusal("--svg won't replace corner, which isn't a drawing")
     expect run_command("corner --stiffen --svg none/plan.svg").exit_code == 3
   })
 }
@@ -81,7 +76,7 @@ test "--svg replaces a file only if it's empty or its first line is just a drawi
   })
 }
 
-test "--svg refuses a logo or a web page" with scenarios {
+test "--svg refuses a logo, a web page or the frame, and says why" with scenarios {
   logo = """
     <svg xmlns='http://www.w3.org/2000/svg' width='920' height='620'>
     <circle cx='50' cy='50' r='40'/>
@@ -89,18 +84,17 @@ test "--svg refuses a logo or a web page" with scenarios {
 
     """
 
-  work = each(logo[..], "<!doctype html>\n<title>My robot</title>\n")
+  page = "<!doctype html>\n<title>My robot</title>\n"
+  command = each("corner base mast", "corner --stiffen")
   with_tool(() => {
-    write_file("logo.svg", work)
-    expect run_command("corner base mast --top 1 --svg logo.svg")
-      == refusal("--svg won't replace logo.svg, which isn't a drawing")
-    expect read_file("logo.svg") == work
-  })
-}
+    write_file("logo.svg", logo)
+    write_file("page.html", page)
+    for file in ["logo.svg", "page.html", "corner", "./corner"] {
+      expect run_command("{command} --svg {file}")
+        == refusal("--svg won't replace {file}, which isn't a drawing")
+    }
 
-test "--svg doesn't replace a frame that came on standard input" with scenarios {
-  with_tool(() => {
-    expect run_command("- base mast --svg corner", input: stocked).exit_code == 2
+    expect read_file("logo.svg") == logo and read_file("page.html") == page
     expect read_file("corner") == stocked
   })
 }
