@@ -39,3 +39,17 @@ test "a pin that's too short for its holes is refused" with scenarios {
       == refusal("frame.txt: line 3: this pin is too short, since those two holes need 3 layers")
   })
 }
+
+test "a frame whose beams overlap is refused, with the line that's at fault" with scenarios {
+  frame = """
+    # The rail is only half a step from the base.
+    beam base: 9 holes, hole 1 at (0, 0), toward (8, 0), layer 1
+
+    beam rail: 5 holes, hole 1 at (2, 0.5), toward (6, 0.5), layer 1
+    """
+
+  with_tool(() => {
+    expect run_command("- --check", input: frame)
+      == refusal("-: line 4: this beam overlaps base on the same layer")
+  })
+}

@@ -64,6 +64,28 @@ test "--check finds that three hinges in a slanted line give" with scenarios {
   })
 }
 
+test "--check takes a pin's extra length as a hinge" with scenarios {
+  frame = """
+    beam flag: 3 holes, hole 1 at (0, 0), toward (3, 4), layer 3
+    beam base: 9 holes, hole 1 at (0, 0), toward (8, 0), layer 1
+    beam mast: 9 holes, hole 1 at (0, 0), toward (0, 8), layer 2
+    pin base 1 to mast 1, 3 layers long
+    """
+
+  expected = """
+    The frame can move in 2 ways.
+      Group 1: flag
+      Group 2: base
+      Group 3: mast
+
+    """
+
+  with_tool(() => {
+    expect run_command("- --check", input: frame)
+      == CommandResult { exit_code: 1, stdout: expected }
+  })
+}
+
 test "--check exits with 0 for a stiff frame" with scenarios {
   tie = "beam tie: 6 holes, hole 1 at (4, 0), toward (0, 3), layer 3"
   with_tool(() => {

@@ -6,7 +6,7 @@ import ../printout { build_each }
 import ../samples { Layout, Sample, short_of_pins }
 import ../search { Request, find_options }
 import ../search_model { unrestricted_singles }
-import ./tool { base_and_mast, drawn_by, expected_output, stocked, with_tool }
+import ./tool { base_and_mast, drawn_by, expected_output, ramp, stocked, with_tool }
 
 test "prints the best option, from a file or from standard input" with scenarios {
   with_tool(() => {
@@ -43,6 +43,63 @@ test "--every-place shows a brace at each hole that it can slide to" with scenar
   with_tool(() => {
     expect run_command("- low high -n 9", input: rails).stdout.count("Option ") == 2
     expect run_command("- low high -n 9 --every-place", input: rails).stdout.count("Option ") == 6
+  })
+}
+
+test "--every-place ranks each place, and a rising slope puts a falling brace last" with scenarios {
+  frame = """
+    beam low: 5 holes, hole 1 at (0, 0), toward (1, 0), layer 1
+    beam high: 5 holes, hole 1 at (0, 4), toward (1, 4), layer 1
+    spare 1 beam of 6 holes
+    spare 2 pins of 2 layers
+    """
+
+  with_tool(() => {
+    expect run_command("- low high --slope +50deg --top 3 --every-place", input: frame)
+      == CommandResult { stdout: expected_output("every_place") }
+  })
+}
+
+test "members that are half a step out take a half-step beam, or get advice to find one"
+    with scenarios {
+  frame = """
+    beam low: 4 holes, hole 1 at (-2, -1), toward (0, -1), layer 1
+    beam high: 3 holes, hole 3 at (0.5, 1), toward (1, 1), layer 3
+    spare 2 pins of 2 layers
+    spare 1 beam of 6 half-step holes
+    """
+
+  plain = frame.replace("1 beam of 6 half-step holes", "3 beams of 15 holes")
+  with_tool(() => {
+    expect run_command("- low high --slope -50deg --top 1", input: frame)
+      == CommandResult { stdout: expected_output("half_step") }
+    expect run_command("- low high", input: plain) == CommandResult {
+      exit_code: 1,
+      stdout: "No brace was found between low and high with your spare parts.\n"
+        + "One would fit if you also had 1 beam of 6 half-step holes.\n"
+        + "Not tried: level or upright braces, and holes between grid points.\n",
+    }
+  })
+}
+
+test "a slanted member is braced at a hole that's on the grid" with scenarios {
+  with_tool(() => {
+    expect run_command("- base ramp --straight", input: ramp)
+      == CommandResult { stdout: expected_output("slanted_member") }
+  })
+}
+
+test "the drawing of a long brace is shrunk" with scenarios {
+  frame = """
+    beam base: 25 holes, hole 1 at (0, 0), toward (1, 0), layer 1
+    beam mast: 7 holes, hole 1 at (0, 1), toward (0, 2), layer 1
+    spare 1 beam of 26 holes
+    spare 2 pins of 2 layers
+    """
+
+  with_tool(() => {
+    expect run_command("- base mast --slope 7/24 --top 1", input: frame)
+      == CommandResult { stdout: expected_output("shrunk") }
   })
 }
 

@@ -3,7 +3,7 @@
 import sim
 import server/scenarios { CommandResult, check_concurrent, read_file, run_command, write_file }
 import ../helpers { corner }
-import ./tool { expected_output, posts, posts_braces, refusal, stocked, with_tool }
+import ./tool { expected_output, posts, posts_braces, ramp, refusal, stocked, with_tool }
 
 test "--save writes the braced frame, to a new file or an empty one" with scenarios {
   expected = posts
@@ -59,10 +59,11 @@ test "--save refuses a file with anything in it, and then nothing is written" wi
 }
 
 test "--save refuses the drawing's file, however it's spelled" with scenarios {
-  (frame, svg, is_there) = (each("corner", "bare"), each("out", "./out"), each(false, true))
+  (frame, svg, is_there) = (each(stocked, corner, ramp), each("out", "./out"), each(false, true))
   with_tool(() => {
+    write_file("frame.txt", frame)
     if is_there { write_file("out", "") }
-    expect run_command("{frame} --stiffen --save out --svg {svg}")
+    expect run_command("frame.txt --stiffen --save out --svg {svg}")
       == refusal("--save and --svg can't both write out")
     expect read_file("out")?.size == if is_there { 0 } else { none }
   })

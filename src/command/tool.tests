@@ -18,6 +18,15 @@ pub const base_and_mast = """
   pin base 1 to mast 1
   """
 
+pub const ramp = """
+  beam base: 7 holes, hole 1 at (0, 0), toward (1, 0), layer 1
+  beam ramp: 6 holes, hole 1 at (0, 0), toward (3, 4), layer 2
+  pin base 1 to ramp 1
+  spare 2 beams of 4 holes
+  spare 1 beam of 5 holes
+  spare 4 pins of 2 layers
+  """
+
 pub const posts = """
   # Two posts that swing on a base.
   beam base: 15 holes, hole 1 at (0, 0), toward (14, 0), layer 2
