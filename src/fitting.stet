@@ -151,11 +151,11 @@ pub spec fn Fit.follows(self, frame: Frame, route: Route) -> Bool {
 }
 
 // Fits the pair of beams that's the shortest in all.
-fn fit_two(frame: Frame, route: Route, plan: Layering, lengths: [PinLength]) -> Fit? {
+fn fit_two(frame: Frame, route: Route, layering: Layering, lengths: [PinLength]) -> Fit? {
   claim if result is some(fit) { fit.follows(frame, route) }
 
-  first_shaft = route.first.anchor_shaft(plan.first, lengths[0])
-  second_shaft = route.second.anchor_shaft(plan.second, lengths[lengths.size - 1])
+  first_shaft = route.first.anchor_shaft(layering.first, lengths[0])
+  second_shaft = route.second.anchor_shaft(layering.second, lengths[lengths.size - 1])
   if not has_room_for_pin(frame.assembly, first_shaft, route.first.anchor.hole.beam)
       or not has_room_for_pin(frame.assembly, second_shaft, route.second.anchor.hole.beam) {
     return none
@@ -165,8 +165,8 @@ fn fit_two(frame: Frame, route: Route, plan: Layering, lengths: [PinLength]) -> 
 
   var shafts: List<Shaft> = [first_shaft, second_shaft]
   for at, joint in route.first.joints {
-    shaft =
-      Shaft.between(route.first.line, joint, plan.first, plan.second).with_length(lengths[at + 1])
+    shaft = Shaft.between(route.first.line, joint, layering.first, layering.second)
+      .with_length(lengths[at + 1])
     if shafts.any(other => other.hits(shaft)) or not has_room_for_pin(frame.assembly, shaft, none) {
       return none
     }
@@ -175,8 +175,8 @@ fn fit_two(frame: Frame, route: Route, plan: Layering, lengths: [PinLength]) -> 
   }
 
   var fits = List<Fit>()
-  for first in shortest_beams(frame, route.first, plan.first, second_shaft) {
-    for second in shortest_beams(frame, route.second, plan.second, first_shaft) {
+  for first in shortest_beams(frame, route.first, layering.first, second_shaft) {
+    for second in shortest_beams(frame, route.second, layering.second, first_shaft) {
       if frame.spares.covers([:beam(first.size), :beam(second.size)]) {
         pins = route.pins(first, second, frame.assembly.beams.size, lengths)
         fits.push(Fit { beams: [first, second], pins })
@@ -189,25 +189,25 @@ fn fit_two(frame: Frame, route: Route, plan: Layering, lengths: [PinLength]) -> 
 
 // Chooses among routes whose shapes are equally good: by their layers first, then their beams, and
 // then the order of their pins. It returns the pins' extra length too.
-pub fn best_fit(frame: Frame, routes: [Route], plans: [Layering]) -> (Fit, Int)? {
+pub fn best_fit(frame: Frame, routes: [Route], layerings: [Layering]) -> (Fit, Int)? {
   claim if result is some((fit, _)) {
     any route in routes { fit.follows(frame, route) }
   }
 
   sizes = frame.spares.beam_sizes()
-  for plan in plans {
+  for layering in layerings {
     var best: Fit? = none
-    for lengths in plan.pins.orders() {
+    for lengths in layering.pins.orders() {
       for route in routes {
         to_beat = best?.beam_length() else Int.max_value()
         if route.first.least_span(sizes) + route.second.least_span(sizes) >= to_beat { continue }
 
-        fit = fit_two(frame, route, plan, lengths) else continue
+        fit = fit_two(frame, route, layering, lengths) else continue
         if fit.beam_length() < to_beat { best = fit }
       }
     }
 
-    if best is some(fit) { return (fit, plan.pins.extra) }
+    if best is some(fit) { return (fit, layering.pins.extra) }
   }
 
   none

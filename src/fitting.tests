@@ -20,7 +20,7 @@ fn spliced(spares: [Str], laps: [(Offset, Offset)]) -> List<Int>? {
 
   ends = Ends { start: first_hole(frame, 0), end: first_hole(frame, 1) }
   routes = laps.map(((near, far)) => splice_route(ends, 15, near, far))
-  (fit, _) = try best_fit(frame, routes, layers_for_two(1, 4, 2, frame.spares))
+  (fit, _) = try best_fit(frame, routes, layers_for_two(1, 4, :splice, frame.spares))
   fit.beams.map(beam => Int(beam.size.holes))
 }
 
@@ -51,11 +51,12 @@ test "shorter beams come before a shorter pin at B" {
 
   ends = Ends { start: first_hole(frame, 0), end: first_hole(frame, 1) }
   routes: List<Route> = [splice_route(ends, 15, 2, 4), splice_route(ends, 15, 6, 8)]
-  plans = layers_for_two(1, 4, 2, frame.spares).filter(plan => (plan.first, plan.second) == (2, 3))
-  expect best_fit(frame, routes[..1], plans) is some((fit, 1))
+  layerings = layers_for_two(1, 4, :splice, frame.spares)
+    .filter(layering => (layering.first, layering.second) == (2, 3))
+  expect best_fit(frame, routes[..1], layerings) is some((fit, 1))
     and fit.beams.map(beam => beam.size.holes) == [5, 14]
     and fit.pins.map(pin => pin.length) == [2, 2, 3, 2]
-  expect best_fit(frame, routes, plans) is some((fit, 1))
+  expect best_fit(frame, routes, layerings) is some((fit, 1))
     and fit.beams.map(beam => beam.size.holes) == [5, 10]
     and fit.pins.map(pin => pin.length) == [2, 3, 2, 2]
 }

@@ -5,7 +5,8 @@ import ./beams { Layer, PinLength }
 import ./parts { Stock }
 import ./pins { Pins, Tray }
 
-fn length_between(one: Layer, other: Layer) -> Int { (one - other).abs() + 1 }
+// The length of a pin that's just long enough to join the two layers.
+pub fn length_between(one: Layer, other: Layer) -> Int { (one - other).abs() + 1 }
 
 // Each layer comes with the shortest spare pin that reaches it.
 pub fn layers_reached_from(layer: Layer, spares: Stock) -> List<(Layer, PinLength)> {
@@ -28,14 +29,14 @@ pub fn layers_reached_from(layer: Layer, spares: Stock) -> List<(Layer, PinLengt
 // then shorter pins, and then lower layers.
 pub fn layers_for_one(start: Layer, end: Layer, spares: Stock) -> List<(Layer, Pins)> {
   tray = Tray.of(spares)
-  var plans = List<(Layer, Pins)>()
+  var choices = List<(Layer, Pins)>()
   for (layer, _) in layers_reached_from(start, spares) {
     pins = tray.pins_for([length_between(start, layer), length_between(end, layer)]) else continue
-    plans.push((layer, pins))
+    choices.push((layer, pins))
   }
 
-  plans.sort_by(((layer, pins)) => (pins.extra, pins.length(), layer))
-  plans
+  choices.sort_by(((layer, pins)) => (pins.extra, pins.length(), layer))
+  choices
 }
 
 // The layers of a brace's two beams, and the pins that it takes there.
@@ -46,39 +47,51 @@ pub fn Layering.rank(self) -> (Int, Int, Layer, Layer) {
   (@pins.extra, @pins.length(), @first, @second)
 }
 
-// The same for two beams, which are pinned to a member each, and `joints` times to each other.
-pub fn layers_for_two(start: Layer, end: Layer, joints: Size, spares: Stock) -> List<Layering> {
-  firsts = layers_reached_from(start, spares).map(reached => reached.0)
-  seconds = layers_reached_from(end, spares).map(reached => reached.0)
-  layers_among(firsts, seconds, start, end, joints, spares)
+// How a brace's two beams are put together. `joints` is how many pins join them to each other.
+pub table Coupling | joints: Size {
+  elbow            | 1
+  splice           | 2
 }
 
-// The same, where only some layers are open to each beam.
+// The layers on which two beams could be pinned to a member each, and to each other, in order of
+// rank.
+pub fn layers_for_two(
+  start: Layer,
+  end: Layer,
+  coupling: Coupling,
+  spares: Stock,
+) -> List<Layering> {
+  firsts = layers_reached_from(start, spares).map(reached => reached.0)
+  seconds = layers_reached_from(end, spares).map(reached => reached.0)
+  layers_among(firsts, seconds, start, end, coupling, spares)
+}
+
+// Like `layers_for_two`, where only some layers are open to each beam.
 pub fn layers_among(
   firsts: [Layer],
   seconds: [Layer],
   start: Layer,
   end: Layer,
-  joints: Size,
+  coupling: Coupling,
   spares: Stock,
 ) -> List<Layering> {
   tray = Tray.of(spares)
-  var plans = List<Layering>()
+  var layerings = List<Layering>()
   for first in firsts {
     for second in seconds {
-      var needed = List.filled(joints + 2, length_between(first, second))
+      var needed = List.filled(coupling.joints + 2, length_between(first, second))
       needed[0] = length_between(start, first)
-      needed[joints + 1] = length_between(end, second)
-      plans.push(Layering { first, second, pins: tray.pins_for(needed) else continue })
+      needed[coupling.joints + 1] = length_between(end, second)
+      layerings.push(Layering { first, second, pins: tray.pins_for(needed) else continue })
     }
   }
 
-  plans.sort_by(plan => plan.rank())
-  plans
+  layerings.sort_by(layering => layering.rank())
+  layerings
 }
 
-// The plans that would beat a brace with that much extra length, whatever its shape. They're in the
-// order of `layers_for_two`.
-pub fn with_less_extra(plans: [Layering], extra: Int) -> [Layering] {
-  plans[..plans.partition_point(plan => plan.pins.extra < extra)]
+// The layerings that would beat a brace with that much extra length, whatever its shape. They have
+// to be in order of rank.
+pub fn with_less_extra(layerings: [Layering], extra: Int) -> [Layering] {
+  layerings[..layerings.partition_point(layering => layering.pins.extra < extra)]
 }

@@ -43,18 +43,18 @@ data Standing { miss: Int, shortness: Int, first: Size, second: Size }
 Standing is Ordered
 
 // There may be millions of pairs, so each is just two positions in its members' lists of anchors.
-type Places = List<(u16, u16)>
+type HolePairs = List<(u16, u16)>
 
 // Lists the pairs of holes that a straight brace of up to that length might join, best first. Those
 // that tie are in order of their holes. `anchors` has a list for each member.
-fn ranked_places(
+fn ranked_pairs(
   frame: Frame,
   anchors: [List<Anchor>],
   longest: Int,
   motions: Motions,
   slope: Slope,
-) -> List<MapEntry<Standing, Places>> {
-  var by_standing = Map<Standing, Places>()
+) -> List<MapEntry<Standing, HolePairs>> {
+  var by_standing = Map<Standing, HolePairs>()
   for first, starts in anchors {
     for second in first + 1..anchors.size {
       if motions.are_locked(first, second) { continue }
@@ -95,8 +95,8 @@ fn strut_between(ends: Ends) -> Strut {
   }
 }
 
-// Each brace leaves less room, fewer spares and fewer ways to move. So a place that's been passed
-// over can't become useful later, and it's enough to go through them once for each kind.
+// Each brace leaves less room, fewer spares and fewer ways to move. So a pair of holes that's been
+// passed over can't become useful later, and it's enough to go through them once for each kind.
 fn choose_steps(frame: Frame, take motions: Motions, slope: Slope) -> List<Step> {
   claim follow_on(result, frame)
 
@@ -109,15 +109,15 @@ fn choose_steps(frame: Frame, take motions: Motions, slope: Slope) -> List<Step>
     span = built.spares.beam_sizes().last()?.span() else break
     longest = if kind is :single { span } else { 2 * span }
     anchors = List.filled_by(frame.assembly.beams.size, member => anchors_of(built, member))
-    ranked = ranked_places(built, anchors, longest, motions, slope)
-    for MapEntry { key: standing, value: places } in ranked {
+    ranked = ranked_pairs(built, anchors, longest, motions, slope)
+    for MapEntry { key: standing, value: pairs } in ranked {
       invariant follow_on(steps, frame) and built.assembly == built_by(steps, frame)
 
-      // The braces so far may have locked these two members, which rules out all their places at
+      // The braces so far may have locked these two members, which rules out all their pairs at
       // once.
       if motions.are_locked(standing.first, standing.second) { continue }
 
-      for (from, to) in places {
+      for (from, to) in pairs {
         invariant follow_on(steps, frame) and built.assembly == built_by(steps, frame)
 
         ends = Ends { start: anchors[standing.first][from], end: anchors[standing.second][to] }

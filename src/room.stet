@@ -7,7 +7,7 @@ import ./clearance { Segment, are_apart }
 import ./fitting { Anchor, Leg, Route, has_room_for_pin, is_cut_off }
 import ./frame { Frame }
 import ./grid { Line, Offset, halves_per_step }
-import ./layers { Layering, layers_among, layers_for_one, layers_reached_from }
+import ./layers { Layering, layers_among, layers_for_one, layers_reached_from, length_between }
 import ./parts { BeamSize }
 import ./routes { Arm, Ends, line_toward, shared_holes }
 
@@ -151,10 +151,10 @@ fn lap_width(
   frame: Assembly,
   line: Line,
   holes: [Offset],
-  plan: Layering,
+  layering: Layering,
   lengths: [PinLength],
 ) -> Int {
-  joints = holes.map(offset => Shaft.between(line, offset, plan.first, plan.second))
+  joints = holes.map(offset => Shaft.between(line, offset, layering.first, layering.second))
   near = joints.first_where(joint => has_room_for_pin(frame, joint.with_length(lengths[1]), none))
     else return 0
   far = joints.last_where(joint => has_room_for_pin(frame, joint.with_length(lengths[2]), none))
@@ -163,7 +163,7 @@ fn lap_width(
 }
 
 // The layers of a splice's two beams, and the distance between its middle pins.
-pub data Lap { layers: Layering, width: Int }
+pub data Lap { layering: Layering, width: Int }
 
 // Of the laps that have room with the least extra length of pins, this is the widest, on the best
 // layers that allow it. A caller that has listed the layers to choose from passes them as `listed`.
@@ -183,24 +183,24 @@ pub fn widest_lap(frame: Frame, ends: Ends, listed: [Layering]? = none) -> Lap? 
   if firsts.is_empty() { return none }
 
   paired = if listed is none {
-    layers_among(firsts, seconds, ends.start.layer, ends.end.layer, 2, frame.spares)
+    layers_among(firsts, seconds, ends.start.layer, ends.end.layer, :splice, frame.spares)
   } else {
     []
   }
 
   var best: Lap? = none
-  for plan in listed else paired[..] {
-    if best is some(lap) and lap.layers.pins.extra < plan.pins.extra { break }
+  for layering in listed else paired[..] {
+    if best is some(lap) and lap.layering.pins.extra < layering.pins.extra { break }
 
     (some(near_berth), some(far_berth)) =
-      (at_start.get(plan.first), at_end.get(plan.second)) else continue
+      (at_start.get(layering.first), at_end.get(layering.second)) else continue
     if near_berth.ahead + far_berth.ahead - length <= (best?.width else 0) { continue }
 
-    for lengths in plan.pins.orders() {
+    for lengths in layering.pins.orders() {
       start = near_berth.with_pin(frame.assembly, ends.start, lengths[0]) else continue
       end = far_berth.with_pin(frame.assembly, ends.end, lengths[3]) else continue
-      far_arms = end.short_of(start, plan.second, length).longest_arms(sizes)
-      for first in start.short_of(end, plan.first, length).longest_arms(sizes) {
+      far_arms = end.short_of(start, layering.second, length).longest_arms(sizes)
+      for first in start.short_of(end, layering.first, length).longest_arms(sizes) {
         for second in far_arms {
           to_beat = best?.width else 0
           holes = shared_holes(length, first, second)
@@ -210,8 +210,8 @@ pub fn widest_lap(frame: Frame, ends: Ends, listed: [Layering]? = none) -> Lap? 
             continue
           }
 
-          width = lap_width(frame.assembly, line, holes, plan, lengths)
-          if width > to_beat { best = Lap { layers: plan, width } }
+          width = lap_width(frame.assembly, line, holes, layering, lengths)
+          if width > to_beat { best = Lap { layering, width } }
         }
       }
     }
@@ -223,18 +223,18 @@ pub fn widest_lap(frame: Frame, ends: Ends, listed: [Layering]? = none) -> Lap? 
 // Whether a beam on that layer gets to the leg's last joint, if its pin is just long enough.
 fn has_room_for_leg(frame: Frame, leg: Leg, layer: Layer, sizes: [BeamSize]) -> Bool {
   longest = sizes.last()?.span() else return false
-  pin_length = (layer - leg.anchor.layer).abs() + 1
+  pin_length = length_between(leg.anchor.layer, layer)
   berth_at(frame.assembly, leg.anchor, leg.line, layer, pin_length, longest) is some(berth)
     and berth.farthest(sizes) >= leg.reach()
 }
 
-// Whether any of the plans has room for each of the route's legs, taken by itself. If not, no
-// choice of pins can help. Many plans share a layer, which is measured just once.
-pub fn has_room_for_legs(frame: Frame, route: Route, plans: [Layering]) -> Bool {
+// Whether any of the layerings has room for each of the route's legs, taken by itself. If not, no
+// choice of pins can help. Many layerings share a layer, which is measured just once.
+pub fn has_room_for_legs(frame: Frame, route: Route, layerings: [Layering]) -> Bool {
   sizes = frame.spares.beam_sizes()
   var firsts = Map<Layer, Bool>(), seconds = Map<Layer, Bool>()
-  plans.any(plan => {
-    (one, other) = (plan.first, plan.second)
+  layerings.any(layering => {
+    (one, other) = (layering.first, layering.second)
     firsts.get_or_insert_by(one, () => has_room_for_leg(frame, route.first, one, sizes))
       and seconds.get_or_insert_by(other, () => has_room_for_leg(frame, route.second, other, sizes))
   })

@@ -10,12 +10,12 @@ import ./search { Option, Request, anchors_of, find_options, straight_option }
 // slides the beams along every lap, widest first.
 fn slid_splice(frame: Frame, places: [Ends]) -> Brace? {
   length = try places[0].shift().triangle()?.length
-  plans = layers_for_two(places[0].start.layer, places[0].end.layer, 2, frame.spares)
+  layerings = layers_for_two(places[0].start.layer, places[0].end.layer, :splice, frame.spares)
   var fits = List<(Fit, Int)>()
   for width in reverse 1..length {
     routes = laps_along(length, width, frame.spares)
       .flat_map(((near, far)) => places.map(ends => splice_route(ends, length, near, far)))
-    fits.push(best_fit(frame, routes, plans) else continue)
+    fits.push(best_fit(frame, routes, layerings) else continue)
   }
 
   (fit, _) = try fits.min_by(((_, extra)) => extra)

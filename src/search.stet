@@ -159,74 +159,76 @@ fn find_single(frame: Frame, span: Span) -> Fit? {
 }
 
 // What the search for two-beam braces works out just once. A kind that the spares can't make has no
-// layers, and isn't searched for.
-data Reach {
+// layerings, and isn't searched for.
+data TwoBeamChoices {
   longest: Side,
   triangles: List<Triangle>,
-  elbow_layers: List<Layering>,
-  splice_layers: List<Layering>,
+  elbow_layerings: List<Layering>,
+  splice_layerings: List<Layering>,
 }
 
-fn reach_of(frame: Frame, request: Request) -> Reach {
+fn two_beam_choices(frame: Frame, request: Request) -> TwoBeamChoices {
   longest = frame.spares.beam_sizes().last()?.span() else 0
   start = frame.assembly.beams[request.start].layer
   end = frame.assembly.beams[request.end].layer
   if not frame.spares.has_two_beams() {
-    return Reach { longest, triangles: [], elbow_layers: [], splice_layers: [] }
+    return TwoBeamChoices { longest, triangles: [], elbow_layerings: [], splice_layerings: [] }
   }
 
-  Reach {
+  TwoBeamChoices {
     longest,
     triangles: triangles_up_to(longest),
-    elbow_layers: layers_for_two(start, end, 1, frame.spares),
-    splice_layers: layers_for_two(start, end, 2, frame.spares),
+    elbow_layerings: layers_for_two(start, end, :elbow, frame.spares),
+    splice_layerings: layers_for_two(start, end, :splice, frame.spares),
   }
 }
 
-fn find_elbow(frame: Frame, span: Span, reach: Reach) -> Fit? {
+fn find_elbow(frame: Frame, span: Span, choices: TwoBeamChoices) -> Fit? {
   claim if result is some(fit) { span.is_bridged_by(fit, :elbow, frame) }
 
-  if reach.elbow_layers.is_empty() { return none }
+  if choices.elbow_layerings.is_empty() { return none }
 
-  bends = bends_across(span.shift, reach.triangles, reach.longest)
-  var best: Fit? = none, plans = reach.elbow_layers[..]
+  bends = bends_across(span.shift, choices.triangles, choices.longest)
+  var best: Fit? = none, layerings = choices.elbow_layerings[..]
   for tied in bends.chunks_by(bend => bend.sharpness()) {
     routes = tied.flat_map(bend => span.places.filter_map(ends => bend.route(ends)))
-    if not routes.any(route => has_room_for_legs(frame, route, plans)) { continue }
+    if not routes.any(route => has_room_for_legs(frame, route, layerings)) { continue }
 
-    (fit, extra) = best_fit(frame, routes, plans) else continue
+    (fit, extra) = best_fit(frame, routes, layerings) else continue
     best = fit
-    plans = with_less_extra(plans, extra)
-    if plans.is_empty() { break }
+    layerings = with_less_extra(layerings, extra)
+    if layerings.is_empty() { break }
   }
 
   best
 }
 
-fn find_splice(frame: Frame, span: Span, reach: Reach) -> Fit? {
+fn find_splice(frame: Frame, span: Span, choices: TwoBeamChoices) -> Fit? {
   claim if result is some(fit) { span.is_bridged_by(fit, :splice, frame) }
 
-  if reach.splice_layers.is_empty() { return none }
+  if choices.splice_layerings.is_empty() { return none }
 
   // Measuring the room settles the layers and the lap's width, so only those have to be fitted.
   length = try Offset.of(try span.shift.triangle()?.length)
   var laps = List<Lap>()
   for ends in span.places {
-    lap = widest_lap(frame, ends, reach.splice_layers) else continue
+    lap = widest_lap(frame, ends, choices.splice_layerings) else continue
     laps.push(lap)
 
     // No later place can beat the best layers, with the whole of two of the longest beams.
-    if lap.layers == reach.splice_layers[0] and lap.width == 2 * reach.longest - length { break }
+    if lap.layering == choices.splice_layerings[0] and lap.width == 2 * choices.longest - length {
+      break
+    }
   }
 
-  best = try laps.min_by(lap => (lap.layers.pins.extra, -lap.width, lap.layers.rank()))
+  best = try laps.min_by(lap => (lap.layering.pins.extra, -lap.width, lap.layering.rank()))
   routes = laps_along(length, best.width, frame.spares)
     .flat_map(((near, far)) => span.places.map(ends => splice_route(ends, length, near, far)))
-  (fit, _) = best_fit(frame, routes, [best.layers]) else panic("there was room for a splice")
+  (fit, _) = best_fit(frame, routes, [best.layering]) else panic("there was room for a splice")
   fit
 }
 
-fn find_option(frame: Frame, kind: Kind, span: Span, reach: Reach) -> Option? {
+fn find_option(frame: Frame, kind: Kind, span: Span, choices: TwoBeamChoices) -> Option? {
   claim if result is some(option) { option.brace.suits(frame) }
   claim if result is some(option) {
     option.shift == span.shift and option.brace.pins().size == kind.pins
@@ -240,8 +242,8 @@ fn find_option(frame: Frame, kind: Kind, span: Span, reach: Reach) -> Option? {
 
   fit = try match kind {
     :single => find_single(frame, span)
-    :elbow => find_elbow(frame, span, reach)
-    :splice => find_splice(frame, span, reach)
+    :elbow => find_elbow(frame, span, choices)
+    :splice => find_splice(frame, span, choices)
   }
 
   Option { kind, shift: span.shift, brace: fit.attach_to(frame) }
@@ -253,7 +255,7 @@ pub fn find_options(frame: Frame, request: Request) -> List<Option> {
   claim every option in result { option.has_true_shift() }
   claim are_ranked(result, request.slope)
 
-  reach = reach_of(frame, request)
+  choices = two_beam_choices(frame, request)
   var spans = ranked_spans(frame, request), options = List<Option>()
   for done, kind in Kind.all {
     // Each kind takes one more pin than the one before it.
@@ -276,7 +278,7 @@ pub fn find_options(frame: Frame, request: Request) -> List<Option> {
       if options.size >= request.top { return options }
       if span.has_single { continue }
 
-      found = find_option(frame, kind, span, reach) else continue
+      found = find_option(frame, kind, span, choices) else continue
       prove found.brace.joins(request.start, request.end)
       prove every option in options { option.may_precede(found, request.slope) }
       options.push(found)
@@ -306,13 +308,19 @@ pub fn straight_option(frame: Frame, kind: Kind, ends: Ends) -> Option? {
   require kind is not :elbow
   claim if result is some(option) { option.brace.suits(frame) }
 
-  var reach = Reach { longest: 0, triangles: [], elbow_layers: [], splice_layers: [] }
+  var choices = TwoBeamChoices {
+    longest: 0,
+    triangles: [],
+    elbow_layerings: [],
+    splice_layerings: [],
+  }
+
   if kind is :splice {
     lap = try widest_lap(frame, ends)
-    reach.splice_layers = [lap.layers]
+    choices.splice_layerings = [lap.layering]
   } else if not has_room_for_single(frame, ends) {
     return none
   }
 
-  find_option(frame, kind, Span { shift: ends.shift(), places: [ends] }, reach)
+  find_option(frame, kind, Span { shift: ends.shift(), places: [ends] }, choices)
 }
