@@ -7,7 +7,7 @@ import ./clearance { Segment, are_apart }
 import ./fitting { Anchor, Leg, Route, has_room_for_pin, is_cut_off }
 import ./frame { Frame }
 import ./grid { Line, Offset, halves_per_step }
-import ./layers { Layering, layers_among, layers_for_one, layers_reached_from, length_between }
+import ./layers { Layering, layers_for_one, layers_reached_from, length_between }
 import ./parts { BeamSize }
 import ./routes { Arm, Ends, line_toward, shared_holes }
 
@@ -145,79 +145,97 @@ fn Berth.longest_arms(self, sizes: [BeamSize]) -> List<Arm> {
   arms
 }
 
+// The room for a splice between two holes, on each layer. `sizes` are those of the spare beams.
+// Long stand-ins reach very many pairs of layers, but only one of `first_layers` with one of
+// `second_layers` can let the beams lap.
+pub type SpliceRoom {
+  ends: Ends,
+  line: Line,
+  length: Offset,
+  sizes: List<BeamSize>,
+  at_start: Map<Layer, Berth>,
+  at_end: Map<Layer, Berth>,
+  pub readonly first_layers: List<Layer>,
+  pub readonly second_layers: List<Layer>,
+
+  // The width of a lap that takes the whole of two of the longest beams.
+  pub readonly full_width: Int,
+}
+
+// The holes have to be a whole-number triangle apart. Returns none if no two beams get past each
+// other.
+pub fn SpliceRoom.between(frame: Frame, ends: Ends) -> SpliceRoom? {
+  line = line_toward(ends.start, ends.end)
+  length = try Offset.of(line.heading.length)
+  sizes = frame.spares.beam_sizes()
+  longest = try sizes.last()?.span()
+  full_width = 2 * longest - length
+  if full_width <= 0 { return none }
+
+  at_start = berths_by_layer(frame, ends.start, line, longest)
+  at_end = berths_by_layer(frame, ends.end, line_toward(ends.end, ends.start), longest)
+  first_layers = layers_past(at_start, length - farthest(at_end, sizes), sizes)
+  if first_layers.is_empty() { return none }
+
+  second_layers = layers_past(at_end, length - farthest(at_start, sizes), sizes)
+  SpliceRoom {
+    ends,
+    line,
+    length,
+    sizes,
+    at_start,
+    at_end,
+    first_layers,
+    second_layers,
+    full_width,
+  }
+}
+
+// The distance between the middle pins of the widest lap on those layers, with the pins in any
+// order. Returns none unless that's more than `to_beat`.
+pub fn SpliceRoom.widest_lap(self, frame: Frame, layering: Layering, to_beat: Int) -> Int? {
+  near_berth = try @at_start.get(layering.first)
+  far_berth = try @at_end.get(layering.second)
+  if near_berth.ahead + far_berth.ahead - @length <= to_beat { return none }
+
+  var widest = to_beat
+  for lengths in layering.pins.orders() {
+    start = near_berth.with_pin(frame.assembly, @ends.start, lengths[0]) else continue
+    end = far_berth.with_pin(frame.assembly, @ends.end, lengths[3]) else continue
+    for (first, second) in @arm_pairs(start, end, layering) {
+      holes = shared_holes(@length, first, second)
+      [near, .., far] = holes else continue
+      if far - near > widest and frame.spares.covers([:beam(first.size), :beam(second.size)]) {
+        widest = max(widest, @lap_width(frame.assembly, holes, layering, lengths))
+      }
+    }
+  }
+
+  if widest > to_beat { widest } else { none }
+}
+
+// The beams that are worth trying together, one from each berth.
+fn SpliceRoom.arm_pairs(self, start: Berth, end: Berth, layering: Layering) -> List<(Arm, Arm)> {
+  firsts = start.short_of(end, layering.first, @length).longest_arms(@sizes)
+  seconds = end.short_of(start, layering.second, @length).longest_arms(@sizes)
+  firsts.flat_map(first => seconds.map(second => (first, second)))
+}
+
 // The distance between the outermost holes that have room for B and C. `lengths` are those of the
 // pins, from A on.
-fn lap_width(
+fn SpliceRoom.lap_width(
+  self,
   frame: Assembly,
-  line: Line,
   holes: [Offset],
   layering: Layering,
   lengths: [PinLength],
 ) -> Int {
-  joints = holes.map(offset => Shaft.between(line, offset, layering.first, layering.second))
+  joints = holes.map(offset => Shaft.between(@line, offset, layering.first, layering.second))
   near = joints.first_where(joint => has_room_for_pin(frame, joint.with_length(lengths[1]), none))
     else return 0
   far = joints.last_where(joint => has_room_for_pin(frame, joint.with_length(lengths[2]), none))
     else return 0
   far.offset - near.offset
-}
-
-// The layers of a splice's two beams, and the distance between its middle pins.
-pub data Lap { layering: Layering, width: Int }
-
-// Of the laps that have room with the least extra length of pins, this is the widest, on the best
-// layers that allow it. A caller that has listed the layers to choose from passes them as `listed`.
-pub fn widest_lap(frame: Frame, ends: Ends, listed: [Layering]? = none) -> Lap? {
-  line = line_toward(ends.start, ends.end)
-  length = try Offset.of(line.heading.length)
-  sizes = frame.spares.beam_sizes()
-  longest = try sizes.last()?.span()
-  if length >= 2 * longest { return none }
-
-  at_start = berths_by_layer(frame, ends.start, line, longest)
-  at_end = berths_by_layer(frame, ends.end, line_toward(ends.end, ends.start), longest)
-
-  // Long stand-ins reach very many pairs of layers, so most are ruled out before they're paired.
-  firsts = layers_past(at_start, length - farthest(at_end, sizes), sizes)
-  seconds = layers_past(at_end, length - farthest(at_start, sizes), sizes)
-  if firsts.is_empty() { return none }
-
-  paired = if listed is none {
-    layers_among(firsts, seconds, ends.start.layer, ends.end.layer, :splice, frame.spares)
-  } else {
-    []
-  }
-
-  var best: Lap? = none
-  for layering in listed else paired[..] {
-    if best is some(lap) and lap.layering.pins.extra < layering.pins.extra { break }
-
-    (some(near_berth), some(far_berth)) =
-      (at_start.get(layering.first), at_end.get(layering.second)) else continue
-    if near_berth.ahead + far_berth.ahead - length <= (best?.width else 0) { continue }
-
-    for lengths in layering.pins.orders() {
-      start = near_berth.with_pin(frame.assembly, ends.start, lengths[0]) else continue
-      end = far_berth.with_pin(frame.assembly, ends.end, lengths[3]) else continue
-      far_arms = end.short_of(start, layering.second, length).longest_arms(sizes)
-      for first in start.short_of(end, layering.first, length).longest_arms(sizes) {
-        for second in far_arms {
-          to_beat = best?.width else 0
-          holes = shared_holes(length, first, second)
-          [near, .., far] = holes else continue
-          if far - near <= to_beat
-              or not frame.spares.covers([:beam(first.size), :beam(second.size)]) {
-            continue
-          }
-
-          width = lap_width(frame.assembly, line, holes, layering, lengths)
-          if width > to_beat { best = Lap { layering, width } }
-        }
-      }
-    }
-  }
-
-  best
 }
 
 // Whether a beam on that layer gets to the leg's last joint, if its pin is just long enough.

@@ -5,6 +5,7 @@ import ./layers { layers_for_two }
 import ./routes { laps_along, splice_route }
 import ./samples { Layout, Sample, linkage, linkage_short_of_pins, short_of_pins, with_stand_ins }
 import ./search { Option, Request, anchors_of, find_options, straight_option }
+import ./splice { best_lap_at }
 
 // The best splice at any of the places, which are the same shift apart. It measures nothing, but
 // slides the beams along every lap, widest first.
@@ -41,7 +42,7 @@ fn compare_places(sample: Sample) -> List<Option> {
       is_single = here?.kind is some(:single)
       sample.check(has_room_for_single(frame, ends) == is_single, "room for one beam if it fits")
       if not is_single {
-        sample.check((widest_lap(frame, ends) is none) == (here is none), "a lap if a splice fits")
+        sample.check((best_lap_at(frame, ends) is none) == (here is none), "a lap if a splice fits")
         sample.check(here?.brace == slid_splice(frame, [ends]), "the splice that sliding finds")
       }
 

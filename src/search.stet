@@ -6,11 +6,12 @@ import ./beams { Shaft }
 import ./brace { Brace }
 import ./fitting { Anchor, Fit, best_fit, fit_one, has_room_for_pin }
 import ./frame { Frame }
-import ./grid { Offset, Shift, Side, Triangle, triangles_up_to }
+import ./grid { Shift, Side, Triangle, triangles_up_to }
 import ./layers { Layering, layers_for_one, layers_for_two, layers_reached_from, with_less_extra }
-import ./room { Lap, has_room_for_legs, has_room_for_single, widest_lap }
-import ./routes { Ends, bends_across, laps_along, leg_along, splice_route }
+import ./room { has_room_for_legs, has_room_for_single }
+import ./routes { Ends, bends_across, leg_along }
 import ./slope { Slope }
+import ./splice { best_lap_among, best_lap_at, fit_splice }
 
 // `start` and `end` are the members' positions among the frame's beams.
 pub data Request {
@@ -206,26 +207,10 @@ fn find_elbow(frame: Frame, span: Span, choices: TwoBeamChoices) -> Fit? {
 fn find_splice(frame: Frame, span: Span, choices: TwoBeamChoices) -> Fit? {
   claim if result is some(fit) { span.is_bridged_by(fit, :splice, frame) }
 
-  if choices.splice_layerings.is_empty() { return none }
+  if choices.splice_layerings.is_empty() or span.shift.triangle() is none { return none }
 
-  // Measuring the room settles the layers and the lap's width, so only those have to be fitted.
-  length = try Offset.of(try span.shift.triangle()?.length)
-  var laps = List<Lap>()
-  for ends in span.places {
-    lap = widest_lap(frame, ends, choices.splice_layerings) else continue
-    laps.push(lap)
-
-    // No later place can beat the best layers, with the whole of two of the longest beams.
-    if lap.layering == choices.splice_layerings[0] and lap.width == 2 * choices.longest - length {
-      break
-    }
-  }
-
-  best = try laps.min_by(lap => (lap.layering.pins.extra, -lap.width, lap.layering.rank()))
-  routes = laps_along(length, best.width, frame.spares)
-    .flat_map(((near, far)) => span.places.map(ends => splice_route(ends, length, near, far)))
-  (fit, _) = best_fit(frame, routes, [best.layering]) else panic("there was room for a splice")
-  fit
+  lap = try best_lap_among(frame, span.places, choices.splice_layerings)
+  fit_splice(frame, span.places, lap)
 }
 
 fn find_option(frame: Frame, kind: Kind, span: Span, choices: TwoBeamChoices) -> Option? {
@@ -303,24 +288,19 @@ pub fn best_single(frame: Frame, request: Request) -> Brace? {
   none
 }
 
-// The one beam or the splice between two holes, in the form that --every-place shows.
+// The one beam or the splice between two holes that are a whole-number triangle apart, in the form
+// that --every-place shows. A plan asks about millions of holes, so the room is measured first.
 pub fn straight_option(frame: Frame, kind: Kind, ends: Ends) -> Option? {
   require kind is not :elbow
   claim if result is some(option) { option.brace.suits(frame) }
 
-  var choices = TwoBeamChoices {
-    longest: 0,
-    triangles: [],
-    elbow_layerings: [],
-    splice_layerings: [],
+  fit = if kind is :splice {
+    lap = try best_lap_at(frame, ends)
+    fit_splice(frame, [ends], lap)
+  } else {
+    if not has_room_for_single(frame, ends) { return none }
+    try find_single(frame, Span { shift: ends.shift(), places: [ends] })
   }
 
-  if kind is :splice {
-    lap = try widest_lap(frame, ends)
-    choices.splice_layerings = [lap.layering]
-  } else if not has_room_for_single(frame, ends) {
-    return none
-  }
-
-  find_option(frame, kind, Span { shift: ends.shift(), places: [ends] }, choices)
+  Option { kind, shift: ends.shift(), brace: fit.attach_to(frame) }
 }
