@@ -27,15 +27,15 @@ fn with_beams(spares: Stock, spacing: Spacing) -> Stock {
 // Returns the pieces to get. It tries pins alone first, and beams with half-step holes last, since
 // not every kit has those. It asks for exact pins, even if longer ones may stand in.
 pub fn parts_to_get(frame: Frame, request: Request) -> List<Part>? {
-  var stocks: List<Stock> = [with_pins(frame.spares)]
+  owned = frame.spares.without_stand_ins()
+  var stocks: List<Stock> = [with_pins(owned)]
   for spacing in Spacing.all {
-    stocks.extend([with_beams(frame.spares, spacing), with_pins(with_beams(frame.spares, spacing))])
+    stocks.extend([with_beams(owned, spacing), with_pins(with_beams(owned, spacing))])
   }
 
   var imagined = copy frame
   for spares in take stocks {
     imagined.spares = spares
-    imagined.spares.long_pins = false
     brace = best_single(imagined, request) else continue
     return frame.spares.shortfall(brace.parts())
   }

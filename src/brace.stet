@@ -66,6 +66,9 @@ spec fn connects(pin: Pin, from: Int, to: Int) -> Bool {
 
 pub type OutOfStock {}
 
+// A pin is longer than it has to be, and --long-pins wasn't given.
+pub type StandInNotAllowed {}
+
 // Two holes to pin, and the length of the pin to use. A hole's `beam` counts the frame's beams
 // first, and then the new ones.
 pub data Link { from: Hole, to: Hole, length: PinLength }
@@ -97,7 +100,7 @@ pub fn attach(frame: Frame, beams: [Beam], pins: [Link]) -> Brace {
 
   if not frame.spares.covers(brace.parts()) { fail OutOfStock {} }
   if not frame.spares.long_pins and brace.pins().any(pin => brace.assembly.extra_length(pin) != 0) {
-    fail OutOfStock {}
+    fail StandInNotAllowed {}
   }
 
   // A seated pin starts at its lower layer, so one with no extra length is exact.

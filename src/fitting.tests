@@ -1,7 +1,6 @@
 import ./frame { read_frame }
 import ./layers { layers_for_two }
 import ./routes { Ends, splice_route }
-import ./samples { with_stand_ins }
 
 fn first_hole(frame: Frame, member: Size) -> Anchor {
   beam = frame.assembly.beams[member]
@@ -37,17 +36,20 @@ test "the first leg gives up the shortest beam if the second needs it more" {
 
 test "shorter beams come before a shorter pin at B" {
   // One pin is too long. There's no room for that at D, nor at C if the lap is the later one.
-  frame = with_stand_ins("""
-    beam low: 2 holes, hole 1 at (0, 0), toward (-1, 0), layer 1
-    beam high: 2 holes, hole 1 at (4.5, 6), toward (5, 6), layer 4
-    beam lid: 2 holes, hole 1 at (4.5, 6), toward (5, 6), layer 5
-    beam block: 2 holes, hole 1 at (3, 3.5), toward (4, 3.5), layer 4
-    spare 3 pins of 2 layers
-    spare 1 pin of 3 layers
-    spare 1 beam of 5 holes
-    spare 1 beam of 10 half-step holes
-    spare 1 beam of 14 half-step holes
-    """)
+  frame = read_frame(
+    """
+      beam low: 2 holes, hole 1 at (0, 0), toward (-1, 0), layer 1
+      beam high: 2 holes, hole 1 at (4.5, 6), toward (5, 6), layer 4
+      beam lid: 2 holes, hole 1 at (4.5, 6), toward (5, 6), layer 5
+      beam block: 2 holes, hole 1 at (3, 3.5), toward (4, 3.5), layer 4
+      spare 3 pins of 2 layers
+      spare 1 pin of 3 layers
+      spare 1 beam of 5 holes
+      spare 1 beam of 10 half-step holes
+      spare 1 beam of 14 half-step holes
+      """,
+    long_pins: true,
+  )
 
   ends = Ends { start: first_hole(frame, 0), end: first_hole(frame, 1) }
   routes: List<Route> = [splice_route(ends, 15, 2, 4), splice_route(ends, 15, 6, 8)]

@@ -21,8 +21,11 @@ const spare_samples = `"spare 2 beams of 7 holes" or "spare 4 pins of 2 layers"`
 // Punctuation is only there to help the eye.
 const separators = ascii_set(" \t,:()")
 
-pub fn read_frame(text: Str) -> Frame {
-  var frame = Frame { assembly: Assembly.new(), names: [], spares: Stock.new() }
+// `long_pins` is whether a longer spare pin may stand in for a shorter one.
+pub fn read_frame(text: Str, long_pins: Bool = false) -> Frame {
+  claim if succeeds { result.spares.long_pins == long_pins }
+
+  var frame = Frame { assembly: Assembly.new(), names: [], spares: Stock.new(long_pins) }
   for index, line in text.trim_prefix("\u{feff}").lines() {
     frame.read_line(words_of(line)) catch e { fail BadLine { number: index + 1, reason: e.reason } }
   }

@@ -1,5 +1,5 @@
-fn pins(short: Size, long: Size) -> Stock {
-  var stock = Stock.new()
+fn pins(short: Size, long: Size, long_pins: Bool = false) -> Stock {
+  var stock = Stock.new(long_pins)
   stock.set(:pin(2), short)
   stock.set(:pin(3), long)
   stock
@@ -31,8 +31,7 @@ test "two beams go on different layers, with a pin for each joint" {
 }
 
 test "with stand-ins, the least extra length comes before the shortest pins" {
-  var stock = pins(0, 4)
-  stock.long_pins = true
+  stock = pins(0, 4, long_pins: true)
   expect for_one(3, 3, stock) == [1, 5, 2, 4]
   expect for_one(1, 2, stock) == [3]
   expect for_two(1, 1, :splice, stock) == [(2, 3), (3, 2)]

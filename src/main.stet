@@ -103,12 +103,9 @@ fn load_text(file: cli.FileOrDash) -> Text {
 fn load_frame(file: cli.FileOrDash, text: Str, long_pins: Bool) -> Frame {
   claim if succeeds { result.spares.long_pins == long_pins }
 
-  var frame = read_frame(text) catch BadLine(line) {
+  read_frame(text, long_pins) catch BadLine(line) {
     fail Failure.bad_input("{file.text()}: line {line.number}: {line.reason}")
   }
-
-  frame.spares.long_pins = long_pins
-  frame
 }
 
 fn find_member(frame: Frame, name: Str) -> Size {

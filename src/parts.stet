@@ -21,9 +21,12 @@ pub fn BeamSize.span(self) -> Int { (@holes - 1) * @spacing.halves }
 pub type Part = beam(BeamSize) | pin(layers: Int)
 
 // `long_pins` is whether a longer pin may stand in for a shorter one.
-pub type Stock { counts: Map<Part, Size> = Map(), pub long_pins: Bool = false }
+pub type Stock { counts: Map<Part, Size> = Map(), pub readonly long_pins: Bool }
 
-pub fn Stock.new() -> Stock { Stock {} }
+pub fn Stock.new(long_pins: Bool = false) -> Stock { Stock { long_pins } }
+
+// The same parts, of which no pin may stand in for another.
+pub fn Stock.without_stand_ins(self) -> Stock { Stock { counts: @counts, long_pins: false } }
 
 pub fn Stock.count(self, part: Part) -> Size { @counts.get(part) else 0 }
 

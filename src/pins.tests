@@ -2,9 +2,8 @@ import random
 
 // The stock has a pin for each of the lengths.
 fn tray(lengths: [Int], long_pins: Bool = true) -> Tray {
-  var stock = Stock.new()
+  var stock = Stock.new(long_pins)
   for length in lengths { stock.set(:pin(length), stock.count(:pin(length)) + 1) }
-  stock.long_pins = long_pins
   Tray.of(stock)
 }
 

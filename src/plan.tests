@@ -42,19 +42,13 @@ fn model_step(frame: Frame, members: Size, slope: Slope) -> Option? {
     .first_where(option => model_ways(option.brace.assembly) < ways)
 }
 
-fn frame_of(text: Str, long_pins: Bool) -> Frame {
-  var frame = read_frame(text)
-  frame.spares.long_pins = long_pins
-  frame
-}
-
 fn model_plan(text: Str, slope: Slope, long_pins: Bool) -> List<Option> {
-  var built: Text = text, frame = frame_of(text, long_pins), options = List<Option>()
+  var built: Text = text, frame = read_frame(text, long_pins), options = List<Option>()
   members = frame.names.size
   while model_step(frame, members, slope) is some(option) {
     options.push(option)
     built.add("{build_lines(frame, option.brace).join("\n")}\n")
-    frame = frame_of(built, long_pins)
+    frame = read_frame(built, long_pins)
     for part in options.flat_map(used => used.brace.parts()) {
       frame.spares.set(part, frame.spares.count(part) - 1)
     }
@@ -70,7 +64,7 @@ test "a plan takes the best brace that helps each time, and stops only when ther
   var stand_ins = 0, splices = 0, stiffened = 0, unfinished = 0
   for seed in 0..600 {
     text = if long_pins { linkage_short_of_pins(seed) } else { linkage(seed) }
-    frame = frame_of(text, long_pins)
+    frame = read_frame(text, long_pins)
     plan = plan_for(frame, slope)
     expect (text, plan.steps.map(step => step.option)) == (text, model_plan(text, slope, long_pins))
 

@@ -56,8 +56,7 @@ test "the lines are right at the top layer and the edge of the board" {
 
 test "only a stand-in's line gives its length, and it reads back as the same pin" {
   text = "{corner}\nspare 1 beam of 6 holes\nspare 2 pins of 3 layers"
-  var frame = read_frame(text)
-  frame.spares.long_pins = true
+  frame = read_frame(text, long_pins: true)
   brace = attach(
     frame,
     [beam(6, (8, 0), (0, 6), 3)],

@@ -7,8 +7,7 @@ import ./samples { linkage, linkage_short_of_pins }
 import ./slope { Slope }
 
 fn plan_for(text: Str, long_pins: Bool = false) -> Plan {
-  var frame = read_frame(text)
-  frame.spares.long_pins = long_pins
+  frame = read_frame(text, long_pins)
   plan_braces(frame, Motions.of(frame.assembly), Slope { steepness: 45.0, lean: :either })
 }
 

@@ -3,7 +3,7 @@ import ./fitting { Fit, best_fit }
 import ./frame { read_frame }
 import ./layers { layers_for_two }
 import ./routes { laps_along, splice_route }
-import ./samples { Layout, Sample, linkage, linkage_short_of_pins, short_of_pins, with_stand_ins }
+import ./samples { Layout, Sample, linkage, linkage_short_of_pins, short_of_pins }
 import ./search { Option, Request, anchors_of, find_options, straight_option }
 import ./splice { best_lap_at }
 
@@ -82,7 +82,12 @@ test "the same holds with stand-ins" {
 
   for seed in 0..1000 {
     text = linkage_short_of_pins(seed)
-    options.append(compare_places(Sample { text, frame: with_stand_ins(text), start: 1, end: 0 }))
+    options.append(compare_places(Sample {
+      text,
+      frame: read_frame(text, long_pins: true),
+      start: 1,
+      end: 0,
+    }))
   }
 
   options.retain(

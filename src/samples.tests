@@ -226,13 +226,6 @@ pub fn with_longer_pins(text: Str, seed: Int) -> Text {
   lines.join("")
 }
 
-// Reads a frame in which a longer spare pin may stand in for a shorter one.
-pub fn with_stand_ins(text: Str) -> Frame {
-  var frame = read_frame(text)
-  frame.spares.long_pins = true
-  frame
-}
-
 // Replaces the spare pins with about that many, of mixed lengths.
 fn with_few_pins(text: Str, seed: Int, count: Int) -> Text {
   var rng = random.new(u64(seed) + 1)
@@ -273,7 +266,7 @@ pub fn short_of_pins(seed: Int) -> Sample {
   }
 
   text = with_few_pins(text, seed, 4)
-  Sample { text, frame: with_stand_ins(text), start: 0, end: 1 }
+  Sample { text, frame: read_frame(text, long_pins: true), start: 0, end: 1 }
 }
 
 // A linkage with few short pins to spare or none, and some of whose own pins have extra length.

@@ -4,10 +4,10 @@
 import ./assembly { Hole, Pin }
 import ./beams { Beam }
 import ./brace { Brace, Link, attach }
-import ./frame { Frame }
+import ./frame { Frame, read_frame }
 import ./grid { Line, Point, Shift, Spot }
 import ./parts { Part }
-import ./samples { Layout, Sample, short_of_pins, with_stand_ins }
+import ./samples { Layout, Sample, short_of_pins }
 import ./search { Kind, Option, Request, find_options }
 
 // Every spare beam that has a hole at `from` and lies toward the other point, in every position and
@@ -366,7 +366,7 @@ test "a brace that can be built with exact pins looks the same when stand-ins ar
   for seed in 0..1500 {
     sample = Sample(layout, seed)
     request = Request { ..sample.request(), every_place: seed % 2 == 0 }
-    found = find_options(with_stand_ins(sample.text), request)
+    found = find_options(read_frame(sample.text, long_pins: true), request)
     for exact in find_options(sample.frame, request) {
       single = Entry { ..entry_of(exact, request), kind: Int(Kind.single) }
       gives_way =
