@@ -11,13 +11,13 @@ import system
 import ./advice { parts_to_get }
 import ./frame { BadLine, Frame, read_frame }
 import ./motion { Motions, is_rigid }
-import ./parts { describe }
 import ./plan { plan_braces }
-import ./report { motion_text, not_tried, option_text, plan_text }
+import ./report {
+  advice_text, all_elbows_hint, list_heading, motion_text, no_brace_text, option_text, plan_text,
+}
 import ./rewrite { braced_text }
 import ./search { Option, Request, find_options, hides_straight_brace }
 import ./sheet { plan_sheet, sheet, signature }
-import ./sketch { legend }
 import ./slope { Slope, parse_slope }
 
 // Finds diagonal braces between two beams of a frame, whose holes line up exactly.
@@ -255,22 +255,16 @@ fn join(first: Str, second: Str, options: Options) -> u8 {
   request = request_for(frame, first, second, options)
   found = find_options(frame, request)
   if found.is_empty() {
-    print("No brace was found between {first} and {second} with your spare parts.\n")
-    if parts_to_get(frame, request) is some(parts) {
-      print("One would fit if you also had {describe(parts)}.\n")
-    }
-
-    print(not_tried)
+    print(no_brace_text(first, second))
+    print(advice_text(parts_to_get(frame, request)))
     return exit_none_found
   }
 
-  if options.svg is some(out) { save_sheet(out, sheet(frame, request, found)) }
+  if options.svg is some(out) { save_sheet(out, sheet(frame, request.slope, found)) }
 
-  print("Braces from {first} to {second}, for a slope of {request.slope}\n{legend}\n\n")
+  print(list_heading(first, second, request.slope))
   for at, option in found { print(option_text(frame, option, at + 1, request.slope)) }
-  if hides_straight_brace(frame, request, found) {
-    print("These are all elbows. Use --straight to see braces with no hinge.\n")
-  }
+  if hides_straight_brace(frame, request, found) { print(all_elbows_hint) }
 
   0
 }

@@ -10,8 +10,8 @@ import ./routes { Ends }
 import ./search { Kind, Option, anchors_of, straight_option }
 import ./slope { Slope }
 
-// One brace. `frame` has the earlier ones in it, and `start` and `end` are the members' positions.
-pub data Step { frame: Frame, start: Size, end: Size, option: Option }
+// One brace. `frame` has the earlier ones in it.
+pub data Step { frame: Frame, option: Option }
 
 // `whole` has the parts of all the steps, and `motions` are those that are left.
 pub data Plan { steps: List<Step>, whole: Brace, motions: Motions }
@@ -126,7 +126,7 @@ fn choose_steps(frame: Frame, take motions: Motions, slope: Slope) -> List<Step>
 
         option = straight_option(built, kind, ends) else continue
         before = replace(edit built, braced(built, option.brace))
-        steps.push(Step { frame: before, start: strut.one, end: strut.other, option })
+        steps.push(Step { frame: before, option })
         motions.add(strut)
       }
     }

@@ -6,7 +6,7 @@ import ./brace { Brace, names_with }
 import ./frame { Frame }
 import ./grid { Triangle, steps_text }
 import ./motion { Motions }
-import ./parts { describe }
+import ./parts { Part, describe }
 import ./plan { Plan, Step }
 import ./search { Kind, Option }
 import ./sketch { legend, sketch }
@@ -14,7 +14,7 @@ import ./slope { Slope, degrees_text }
 import ./view { pin_letter }
 
 // This follows any report that no brace was found, since one of these may still fit.
-pub const not_tried = "Not tried: level or upright braces, and holes between grid points.\n"
+const not_tried = "Not tried: level or upright braces, and holes between grid points.\n"
 
 table kind_text(kind: Kind) -> Str {
   :single => "one beam"
@@ -30,7 +30,8 @@ pub fn title(option: Option, rank: Int) -> Text { "Option {rank}: {summary(optio
 
 pub fn step_title(step: Step, number: Int) -> Text {
   names = step.frame.names
-  "Brace {number}: {names[step.start]} to {names[step.end]}, {summary(step.option)}"
+  (start, end) = step.option.members()
+  "Brace {number}: {names[start]} to {names[end]}, {summary(step.option)}"
 }
 
 fn triangle_text(triangle: Triangle) -> Text {
@@ -94,8 +95,24 @@ fn titled_text(frame: Frame, option: Option, heading: Str, wanted: Slope) -> Tex
   text
 }
 
+pub fn list_heading(first: Str, second: Str, wanted: Slope) -> Text {
+  "Braces from {first} to {second}, for a slope of {wanted}\n{legend}\n\n"
+}
+
 pub fn option_text(frame: Frame, option: Option, rank: Int, wanted: Slope) -> Text {
   titled_text(frame, option, title(option, rank), wanted)
+}
+
+pub const all_elbows_hint = "These are all elbows. Use --straight to see braces with no hinge.\n"
+
+pub fn no_brace_text(first: Str, second: Str) -> Text {
+  "No brace was found between {first} and {second} with your spare parts.\n"
+}
+
+// What follows the report that no brace was found between two members.
+pub fn advice_text(to_get: [Part]?) -> Text {
+  parts = to_get else return not_tried
+  "One would fit if you also had {describe(parts)}.\n{not_tried}"
 }
 
 pub fn motion_text(names: [Text], motions: Motions) -> Text {

@@ -33,6 +33,12 @@ pub table Kind | pins: Int {
 // `shift` is the way from the pin in the first member to the pin in the second.
 pub data Option { kind: Kind, shift: Shift, brace: Brace }
 
+// The positions of the two members that it joins, among the frame's beams.
+pub fn Option.members(self) -> (Size, Size) {
+  [first, .., last] = @brace.pins() else panic("a brace has a pin at each end")
+  (first.from.beam, last.from.beam)
+}
+
 // Whether `shift` is what you'd measure between the brace's end pins, which are on the grid.
 spec fn Option.has_true_shift(self) -> Bool {
   from = @brace.pins().first()?.shaft.spot().point() else return false

@@ -7,7 +7,7 @@ import ./brace { Brace, names_with }
 import ./frame { Frame }
 import ./plan { Step }
 import ./report { build_lines, facts, step_title, title }
-import ./search { Option, Request }
+import ./search { Option }
 import ./slope { Slope }
 import ./view { Place, Window, ends_of, lettered_places, place_of, window_around }
 
@@ -78,10 +78,12 @@ fn beam_shape(board: Board, beam: Beam, color: Str) -> Html {
   "<g opacity='0.92'>{shapes}</g>"
 }
 
-fn color_of(brace: Brace, request: Request, position: Size) -> Str {
-  if position >= brace.frame_beams { return brace_colors[position - brace.frame_beams] }
-  if [request.start, request.end].find(position) is some(member) { return member_colors[member] }
-  bystander_color
+fn color_of(option: Option, position: Size) -> Str {
+  frame_beams = option.brace.frame_beams
+  if position >= frame_beams { return brace_colors[position - frame_beams] }
+
+  (start, end) = option.members()
+  if [start, end].find(position) is some(member) { member_colors[member] } else { bystander_color }
 }
 
 fn pegboard(board: Board) -> List<Html> {
@@ -132,11 +134,12 @@ fn letters(board: Board, brace: Brace) -> List<Html> {
   lines + disks
 }
 
-fn picture(board: Board, brace: Brace, request: Request) -> Html {
+fn picture(board: Board, option: Option) -> Html {
+  brace = option.brace
   beams = brace.assembly.beams
   var shapes = pegboard(board)
   for position in List.filled_by(beams.size, at => at).sorted_by(at => beams[at].layer) {
-    shapes.push(beam_shape(board, beams[position], color_of(brace, request, position)))
+    shapes.push(beam_shape(board, beams[position], color_of(option, position)))
   }
 
   for pin in brace.assembly.pins[..brace.frame_pins] {
@@ -155,20 +158,20 @@ fn Sheet.add(edit self, height: Int, item: Html) {
   @height += height
 }
 
-fn Sheet.add_option(edit self, frame: Frame, request: Request, option: Option, heading: Str) {
+fn Sheet.add_option(edit self, frame: Frame, slope: Slope, option: Option, heading: Str) {
   @add(28, "<text y='18' font-size='18' font-weight='bold'>{heading}</text>")
-  for line in facts(option, request.slope) { @add(line_height, "<text y='14'>{line}</text>") }
+  for line in facts(option, slope) { @add(line_height, "<text y='14'>{line}</text>") }
 
   // The inner svg cuts off the parts of the frame that are outside the window.
   brace = option.brace
   board = Board { window: window_around(brace) }
   @add(
     board.height() + line_height,
-    "<svg y='8' width='{board.width()}' height='{board.height()}'>{picture(board, brace, request)}</svg>",
+    "<svg y='8' width='{board.width()}' height='{board.height()}'>{picture(board, option)}</svg>",
   )
 
   for position, name in names_with(frame, brace) {
-    color = color_of(brace, request, position)
+    color = color_of(option, position)
     if color == bystander_color { continue }
     @add(line_height, """
       <circle cx='7' cy='9' r='7' fill='{color}'/>
@@ -195,21 +198,18 @@ fn Sheet.svg(self) -> Text {
   "{signature}\n{svg.xml()}"
 }
 
-pub fn sheet(frame: Frame, request: Request, options: [Option]) -> Text {
+pub fn sheet(frame: Frame, slope: Slope, options: [Option]) -> Text {
   var page = Sheet {}
-  for at, option in options {
-    page.add_option(frame, request, option, title(option, at + 1))
-  }
+  for at, option in options { page.add_option(frame, slope, option, title(option, at + 1)) }
 
   page.svg()
 }
 
-// Each brace is drawn as if it had been asked for, on the frame with the earlier ones.
+// Each brace is drawn on the frame with the earlier ones.
 pub fn plan_sheet(steps: [Step], slope: Slope) -> Text {
   var page = Sheet {}
   for at, step in steps {
-    request = Request { start: step.start, end: step.end, slope, top: 1 }
-    page.add_option(step.frame, request, step.option, step_title(step, at + 1))
+    page.add_option(step.frame, slope, step.option, step_title(step, at + 1))
   }
 
   page.svg()

@@ -1,6 +1,6 @@
 import ./frame { read_frame }
 import ./samples { Layout, Sample, crowded_samples }
-import ./search { find_options }
+import ./search { Request, find_options }
 
 // The base is above the mast, though it's listed first, and the brace goes under both.
 fn drawn() -> Text {
@@ -13,7 +13,7 @@ fn drawn() -> Text {
     """)
 
   request = Request { start: 0, end: 1, slope: Slope { steepness: 0.0, lean: :either }, top: 5 }
-  sheet(frame, request, find_options(frame, request))
+  sheet(frame, request.slope, find_options(frame, request))
 }
 
 test "beams are painted from the lowest layer up" {
@@ -38,7 +38,7 @@ test "each option has its words, and its beams have the colors that the key give
   for seed in 0..100 {
     sample = Sample(layout, seed)
     for option in find_options(sample.frame, Request { ..sample.request(), top: 3 }) {
-      svg = sheet(sample.frame, sample.request(), [option])
+      svg = sheet(sample.frame, sample.request().slope, [option])
       words = facts(option, sample.request().slope) + build_lines(sample.frame, option.brace)
       expect words.all(line => svg.contains(">{line.replace("'", "&#39;")}<"))
 
@@ -77,7 +77,7 @@ test "every pin's letter is in the clear, and is on its pin or has a line to it,
   for sample in crowded_samples() {
     for option in find_options(sample.frame, sample.request()) {
       board = Board { window: window_around(option.brace) }
-      svg = picture(board, option.brace, sample.request()).xml()
+      svg = picture(board, option).xml()
       var middles = List<(F64, F64)>()
       for at, pin in option.brace.pins() {
         letter = "ABCD".char_list()[at]
