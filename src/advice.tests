@@ -1,14 +1,12 @@
 import ./frame { read_frame }
-import ./helpers { corner }
+import ./helpers { asking, corner }
 import ./parts { describe }
 import ./samples { Layout, Sample }
 import ./search { find_options }
 import ./search_model { singles, slanted_pairs }
-import ./slope { Slope }
 
 fn advice(lines: [Str]) -> Text? {
-  request = Request { start: 0, end: 1, slope: Slope { steepness: 0.0, lean: :either }, top: 5 }
-  describe(try parts_to_get(read_frame(lines.join("\n")), request))
+  describe(try parts_to_get(read_frame(lines.join("\n")), asking("0deg")))
 }
 
 test "suggests only what's missing" {
@@ -20,8 +18,7 @@ test "suggests only what's missing" {
 
 test "asks for exact pins, even if a spare one could stand in" {
   frame = read_frame("{corner}\nspare 2 pins of 3 layers", long_pins: true)
-  request = Request { start: 0, end: 1, slope: Slope { steepness: 0.0, lean: :either }, top: 5 }
-  expect parts_to_get(frame, request).map(parts => describe(parts))
+  expect parts_to_get(frame, asking("0deg")).map(parts => describe(parts))
     == "1 beam of 11 holes, 1 pin of 2 layers"
 }
 

@@ -1,16 +1,13 @@
-// Compares each plan with the ticket's rule, followed slowly: for every brace, list the options
-// between all pairs of beams afresh, build each, and count the ways that it leaves.
+// Compares each plan with a slow model of --stiffen. For every brace, the model lists the options
+// between all pairs of beams afresh, builds each, and takes the best that leaves fewer ways to
+// move.
 
 import ./frame { read_frame }
+import ./helpers { asking, plan_for, slope_of }
 import ./motion_model { model_ways }
 import ./report { build_lines }
 import ./samples { linkage, linkage_short_of_pins }
 import ./search { Request, find_options }
-import ./slope { parse_slope }
-
-fn plan_for(frame: Frame, slope: Slope) -> Plan {
-  plan_braces(frame, Motions.of(frame.assembly), slope)
-}
 
 data Rank { parts: Int, miss: Int, shortness: Int, members: (Int, Int), holes: (Int, Int) }
 
@@ -59,7 +56,7 @@ fn model_plan(text: Str, slope: Slope, long_pins: Bool) -> List<Option> {
 
 test "a plan takes the best brace that helps each time, and stops only when there's none" {
   set_time_limit(120s)
-  slope = parse_slope(each("45deg", "+4/3", "-10deg")) else panic("it's a slope")
+  slope = slope_of(each("45deg", "+4/3", "-10deg"))
   long_pins = each(false, true)
   var stand_ins = 0, splices = 0, stiffened = 0, unfinished = 0
   for seed in 0..600 {
@@ -97,7 +94,6 @@ test "a brace that's in line with the hinge is passed over" {
     spare 1 pin of 3 layers
     """)
 
-  slope = Slope { steepness: 45.0, lean: :either }
-  expect find_options(frame, Request { start: 0, end: 1, slope, top: 1 }).size == 1
-  expect plan_for(frame, slope).steps.is_empty()
+  expect find_options(frame, asking("45deg", top: 1)).size == 1
+  expect plan_for(frame).steps.is_empty()
 }

@@ -1,9 +1,7 @@
 import ./brace { Link, attach }
 import ./frame { read_frame }
-import ./helpers { beam, corner }
-import ./search { Request, find_options }
-
-const wanted = Slope { steepness: 45.0, lean: :either }
+import ./helpers { asking, beam, corner, slope_of }
+import ./search { find_options }
 
 test "every option's lines read back as the very same beams and pins" {
   text = """
@@ -16,7 +14,7 @@ test "every option's lines read back as the very same beams and pins" {
     """
 
   frame = read_frame(text)
-  options = find_options(frame, Request { start: 0, end: 1, slope: wanted, top: 1000 })
+  options = find_options(frame, asking("45deg"))
   expect Kind.all.all(kind => options.any(option => option.kind == kind))
   for option in options {
     built = read_frame("{text}\n{build_lines(frame, option.brace).join("\n")}").assembly
@@ -27,8 +25,8 @@ test "every option's lines read back as the very same beams and pins" {
 
 test "an elbow comes with both its triangles and a warning" {
   frame = read_frame("{corner}\nspare 2 beams of 6 holes\nspare 3 pins of 2 layers")
-  options = find_options(frame, Request { start: 0, end: 1, slope: wanted, top: 1 })
-  expect option_text(frame, options[0], 1, wanted).lines().first_items(5) == [
+  options = find_options(frame, asking("45deg", top: 1))
+  expect option_text(frame, options[0], 1, slope_of("45deg")).lines().first_items(5) == [
     "Option 1: two beams with an elbow, 5 parts",
     "  Slope: 45.0° falling from end to end, 0.0° off",
     "  Shape: a 3-4-5 triangle, then a 3-4-5 triangle",
@@ -46,7 +44,7 @@ test "the lines are right at the top layer and the edge of the board" {
     spare 1 pin of 1000 layers
     """)
 
-  options = find_options(frame, Request { start: 0, end: 1, slope: wanted, top: 1 })
+  options = find_options(frame, asking("45deg", top: 1))
   expect build_lines(frame, options[0].brace) == [
     "beam brace1: 6 holes, hole 1 at (-9996, -9999.5), toward (-10000, -9996.5), layer 1000",
     "pin base 5 to brace1 1      # A at (-9996, -9999.5), layers 1 to 1000",

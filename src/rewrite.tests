@@ -1,17 +1,9 @@
 import ./brace { names_with }
 import ./frame { read_frame }
-import ./helpers { corner }
-import ./motion { Motions }
-import ./plan { plan_braces }
+import ./helpers { corner, plan_for }
 import ./samples { linkage, linkage_short_of_pins }
-import ./slope { Slope }
 
-fn plan_for(text: Str, long_pins: Bool = false) -> Plan {
-  frame = read_frame(text, long_pins)
-  plan_braces(frame, Motions.of(frame.assembly), Slope { steepness: 45.0, lean: :either })
-}
-
-fn rewritten(text: Str) -> Text { braced_text(text, plan_for(text)) }
+fn rewritten(text: Str) -> Text { braced_text(text, plan_for(read_frame(text))) }
 
 test "only the counts change, whatever the lines end with" {
   (newline, opening) = (each("\n", "\r\n"), each("", "\u{feff}"))
@@ -58,7 +50,8 @@ test "the text reads back as the braced frame, and no part is gained or lost" {
   for seed in 0..500 {
     sample = if long_pins { linkage_short_of_pins(seed) } else { linkage(seed) }
     text = sample.replace("b1", "brace2")
-    (before, plan) = (read_frame(text), plan_for(text, long_pins))
+    before = read_frame(text, long_pins)
+    plan = plan_for(before)
     after = read_frame(braced_text(text, plan))
     expect after.assembly == plan.whole.assembly and after.names == names_with(before, plan.whole)
 

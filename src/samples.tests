@@ -3,8 +3,8 @@
 import random
 import ./frame { Frame, read_frame }
 import ./grid { Point, steps_text, triangles_up_to }
+import ./helpers { asking }
 import ./search { Request }
-import ./slope { parse_slope }
 
 // A random one has four beams.
 pub data Sample { text: Text, frame: Frame, start: Size, end: Size }
@@ -26,12 +26,7 @@ pub fn Sample.new(layout: Layout, seed: Int) -> Sample {
 
 // Asks for the whole of the default listing.
 pub fn Sample.request(self, slope: Str = "30deg") -> Request {
-  Request {
-    start: @start,
-    end: @end,
-    slope: parse_slope(slope) else panic("it isn't a slope"),
-    top: 1000,
-  }
+  Request { ..asking(slope), start: @start, end: @end }
 }
 
 // Fails the test unless the fact holds, and shows the frame.

@@ -1,7 +1,6 @@
 import ./frame { read_frame }
 import ./grid { Point }
-import ./helpers { corner }
-import ./slope { parse_slope }
+import ./helpers { asking, corner }
 
 const pins = "spare 9 pins of 2 layers\nspare 9 pins of 3 layers"
 
@@ -9,10 +8,6 @@ const rails = """
   beam low: 6 holes, hole 1 at (0, 0), toward (1, 0), layer 1
   beam high: 6 holes, hole 1 at (0, 4), toward (1, 4), layer 1
   """
-
-fn asking(slope: Str) -> Request {
-  Request { start: 0, end: 1, slope: parse_slope(slope) else panic("it isn't a slope"), top: 1000 }
-}
 
 // Sums up an option: the members' holes, and each beam's holes, hole on the anchor and layer.
 fn summary(option: Option) -> Text {
@@ -29,7 +24,7 @@ test "braces a corner with whole-number triangles, closest slope first" {
   frame = [corner, pins, "spare 1 beam of 11 holes"]
   expect found(frame, asking("3/4"))
     == ["9-7: 11h@1 L3", "5-4: 11h@1 L3", "7-9: 11h@1 L3", "4-5: 11h@1 L3"]
-  expect found(frame, Request { ..asking("2/1"), top: 1 }) == ["7-9: 11h@1 L3"]
+  expect found(frame, asking("2/1", top: 1)) == ["7-9: 11h@1 L3"]
 }
 
 test "takes the shortest beam that reaches" {
@@ -52,7 +47,7 @@ test "a brace that slides along its members is shown once, unless every place is
 
 test "a brace slides, or changes its layer, to pass what's in its way" {
   frame = "{rails}\n{pins}\nspare 1 beam of 8 holes"
-  first = Request { ..asking("+1/1"), top: 1 }
+  first = asking("+1/1", top: 1)
   beyond = "beam beyond 2 holes hole 1 at 4 5.5 toward 5 5.5 layer 2"
   across = "beam across 6 holes hole 1 at 0 2 toward 1 2 layer 2"
   expect found([frame], first) == ["1-4: 8h@1 L2"]
@@ -63,13 +58,13 @@ test "a brace slides, or changes its layer, to pass what's in its way" {
 test "a brace that's blocked at its first place is found farther along" {
   block = "beam block 2 holes hole 1 at -0.5 2 toward 0 2 layer 2"
   frame = [rails, block, "spare 1 beam of 6 holes", "spare 2 pins of 2 layers"]
-  expect found(frame, Request { ..asking("+1/1"), top: 1 }) == ["2-5: 6h@1 L2"]
+  expect found(frame, asking("+1/1", top: 1)) == ["2-5: 6h@1 L2"]
 }
 
 test "a brace is shown farther along if it takes shorter pins there" {
   block = "beam block 2 holes hole 1 at -0.5 2 toward 0 2 layer 2"
   frame = [rails, block, pins, "spare 1 beam of 6 holes"]
-  first = Request { ..asking("+1/1"), top: 1 }
+  first = asking("+1/1", top: 1)
   expect found(frame, first) == ["2-5: 6h@1 L2"]
   expect found(frame, Request { ..first, every_place: true }) == ["1-4: 6h@1 L3"]
 }
@@ -110,7 +105,7 @@ test "the straightest elbow is the one that turns the least" {
 }
 
 test "an elbow's beams can't both be the only one of their size" {
-  request = Request { ..asking("45deg"), top: 3 }
+  request = asking("45deg", top: 3)
   expect found([corner, pins, "spare 1 beam of 6 holes"], request).size == 2
   expect found([corner, pins, "spare 1 beam of 6 holes\nspare 1 beam of 7 holes"], request)[2]
     == "8-8: 6h@1 L2, 7h@1 L1"

@@ -10,6 +10,10 @@ import ./parts { Part }
 import ./samples { Layout, Sample, short_of_pins }
 import ./search { Kind, Option, Request, find_options }
 
+// Every random sample has four beams, so these are the positions that a brace's beams get.
+const first_new_beam = 4
+const second_new_beam = 5
+
 // Every spare beam that has a hole at `from` and lies toward the other point, in every position and
 // on every layer that a pin could reach.
 fn beams_through(frame: Frame, from: Point, toward: Point) -> List<Beam> {
@@ -66,8 +70,12 @@ pub data End { hole: Hole, point: Point }
 
 pub fn singles(frame: Frame, a: End, b: End) -> List<Brace> {
   beams_through(frame, a.point, b.point).flat_map(beam => {
-    far = hole_at(beam, 4, b.point) else return []
-    build(frame, [beam], [(a.hole, Hole { beam: 4, number: beam.origin_hole }), (b.hole, far)])
+    far = hole_at(beam, first_new_beam, b.point) else return []
+    build(
+      frame,
+      [beam],
+      [(a.hole, Hole { beam: first_new_beam, number: beam.origin_hole }), (b.hole, far)],
+    )
   })
 }
 
@@ -81,8 +89,8 @@ pub fn unrestricted_singles(frame: Frame, start: Size, end: Size) -> List<Brace>
       spot = member.spot(number)
       shift = Shift { run: spot.x - a.point.x * spot.per, rise: spot.y - a.point.y * spot.per }
       for beam in beams_through(frame, a.point, a.point.moved(shift) else panic("it's close by")) {
-        near = Hole { beam: 4, number: beam.origin_hole }
-        far = Hole { beam: 4, number: beam.hole_at(spot) else continue }
+        near = Hole { beam: first_new_beam, number: beam.origin_hole }
+        far = Hole { beam: first_new_beam, number: beam.hole_at(spot) else continue }
         braces.append(build(frame, [beam], [(a.hole, near), (Hole { beam: end, number }, far)]))
       }
     }
@@ -99,9 +107,11 @@ fn join(
   second: Beam,
   joints: [(Hole, Hole)],
 ) -> List<Brace> {
-  var pins: List<(Hole, Hole)> = [(a.hole, Hole { beam: 4, number: first.origin_hole })]
+  var pins: List<(Hole, Hole)> = [
+    (a.hole, Hole { beam: first_new_beam, number: first.origin_hole }),
+  ]
   pins.extend(joints)
-  pins.push((b.hole, Hole { beam: 5, number: second.origin_hole }))
+  pins.push((b.hole, Hole { beam: second_new_beam, number: second.origin_hole }))
   build(frame, [first, second], pins)
 }
 
@@ -127,13 +137,14 @@ fn elbows(frame: Frame, a: End, b: End) -> List<Brace> {
       at = Point { x, y }
       if not is_offered_elbow(frame, a, b, at) { continue }
 
-      seconds = beams_through(frame, b.point, at).filter(beam => hole_at(beam, 5, at) is not none)
+      seconds = beams_through(frame, b.point, at)
+        .filter(beam => hole_at(beam, second_new_beam, at) is not none)
       if seconds.is_empty() { continue }
 
       for first in beams_through(frame, a.point, at) {
-        near = hole_at(first, 4, at) else continue
+        near = hole_at(first, first_new_beam, at) else continue
         for second in seconds {
-          far = hole_at(second, 5, at) else continue
+          far = hole_at(second, second_new_beam, at) else continue
           braces.append(join(frame, a, b, first, second, [(near, far)]))
         }
       }
@@ -148,7 +159,9 @@ fn shared_holes(first: Beam, second: Beam) -> List<(Hole, Hole)> {
   var pairs = List<(Hole, Hole)>()
   for number in first.origin_hole + 1..=first.size.holes {
     if second.hole_at(first.spot(number)) is some(other) and other > second.origin_hole {
-      pairs.push((Hole { beam: 4, number }, Hole { beam: 5, number: other }))
+      pairs.push(
+        (Hole { beam: first_new_beam, number }, Hole { beam: second_new_beam, number: other })
+      )
     }
   }
 

@@ -1,4 +1,5 @@
 import ./frame { read_frame }
+import ./helpers { asking }
 import ./samples { Layout, Sample, crowded_samples }
 import ./search { Request, find_options }
 
@@ -12,7 +13,7 @@ fn drawn() -> Text {
     spare 1 pin of 3 layers
     """)
 
-  request = Request { start: 0, end: 1, slope: Slope { steepness: 0.0, lean: :either }, top: 5 }
+  request = asking("0deg", top: 5)
   sheet(frame, request.slope, find_options(frame, request))
 }
 
@@ -45,7 +46,7 @@ test "each option has its words, and its beams have the colors that the key give
       beams = option.brace.assembly.beams
       names = names_with(sample.frame, option.brace)
       board = Board { window: window_around(option.brace) }
-      var colors = List.filled(4, bystander_color) + brace_colors
+      var colors = List.filled(sample.frame.names.size, bystander_color) + brace_colors
       colors[sample.start] = member_colors[0]
       colors[sample.end] = member_colors[1]
       for at, beam in beams {

@@ -1,13 +1,10 @@
 import ./frame { read_frame }
-import ./helpers { beam }
+import ./helpers { asking, beam }
 import ./samples { crowded_samples }
 import ./search { Kind, Request, find_options }
-import ./slope { Slope }
 
 fn best_sketch(text: Str) -> List<Text> {
-  slope = Slope { steepness: 45.0, lean: :either }
-  options =
-    find_options(read_frame(text), Request { start: 0, end: 1, slope, top: 1, straight: true })
+  options = find_options(read_frame(text), Request { ..asking("45deg", top: 1), straight: true })
   sketch(options[0].brace)
 }
 

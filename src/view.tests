@@ -1,6 +1,6 @@
 import ./frame { read_frame }
-import ./search { Request, find_options }
-import ./slope { parse_slope }
+import ./helpers { asking }
+import ./search { find_options }
 
 // The window around the longest 3-4-5 brace, in a corner whose members are 40 steps long.
 fn window_for(spare_holes: Int) -> Window {
@@ -11,8 +11,7 @@ fn window_for(spare_holes: Int) -> Window {
     spare 2 pins of 2 layers
     """)
 
-  slope = parse_slope("3/4") else panic("it's a slope")
-  window_around(find_options(frame, Request { start: 0, end: 1, slope, top: 1 })[0].brace)
+  window_around(find_options(frame, asking("3/4", top: 1))[0].brace)
 }
 
 test "shows the frame up to 4 steps around the brace, and shrinks if that's over 22 across" {
