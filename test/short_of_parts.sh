@@ -1,9 +1,10 @@
 #!/bin/sh
 # When the spares can't make any brace, the built program says so soon, even for the longest members.
 set -eu
+. "$(dirname "$0")/helpers.sh"
 
 # Takes the spare lines, and then any options.
-expect_nothing_fits() {
+expect_only_advice() {
   spares=$1
   shift
   cat > frame <<END
@@ -13,12 +14,7 @@ pin base 1 to mast 1
 $spares
 END
 
-  code=0
-  timeout 30 "$PROGRAM" frame base mast "$@" > out || code=$?
-  if [ "$code" != 1 ]; then
-    echo "exit $code, where 124 is a timeout, with $* $spares"
-    exit 1
-  fi
+  expect_exit 30 1 frame base mast "$@"
   grep -q 'One would fit if you also had' out
 }
 
@@ -29,13 +25,13 @@ done)
 
 # One beam would need a pin of each length here. An elbow takes two beams and three short pins, and a
 # splice takes a fourth pin. Each of these stocks is short in another way.
-expect_nothing_fits 'spare 9 pins of 2 layers'
-expect_nothing_fits "$many_beams"
-expect_nothing_fits "$many_beams
+expect_only_advice 'spare 9 pins of 2 layers'
+expect_only_advice "$many_beams"
+expect_only_advice "$many_beams
 spare 9 pins of 3 layers"
-expect_nothing_fits "$many_beams
+expect_only_advice "$many_beams
 spare 2 pins of 2 layers"
-expect_nothing_fits "$many_beams
+expect_only_advice "$many_beams
 spare 3 pins of 2 layers" --straight
-expect_nothing_fits 'spare 1 beam of 1000 holes
+expect_only_advice 'spare 1 beam of 1000 holes
 spare 9 pins of 2 layers'

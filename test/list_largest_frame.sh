@@ -1,5 +1,5 @@
 #!/bin/sh
-# Runs the built program on the longest beams, in a frame of 1,000 beams at the edge of the board.
+# Lists the braces between the longest beams, in a frame of 1,000 beams at the edge of the board.
 set -eu
 
 {
@@ -23,10 +23,10 @@ start=$(date +%s)
 grep -v rail frame | "$PROGRAM" - base mast --top 2000 > out
 [ "$(grep -c '^Option' out)" = 2000 ]
 grep -q 'two beams with an elbow' out
-echo "both runs took $(( $(date +%s) - start )) s"
 
 # With no short pins, both kinds are found with stand-ins.
 grep -v -e rail -e 'pins of 2' frame | "$PROGRAM" - base mast --top 2000 --long-pins > out
 [ "$(grep -c '^Option' out)" = 2000 ]
 grep -q 'two beams with an elbow' out
 grep -q ', 3 layers long  # ' out
+echo "the three runs took $(( $(date +%s) - start )) s"

@@ -1,36 +1,31 @@
 #!/bin/sh
 # A plan for a hundred beams of 1,000 holes takes about as long as README.md says.
 set -eu
+. "$(dirname "$0")/helpers.sh"
 
 # Takes the number of spare beams of each size, and then the sizes.
 spares() {
   count=$1
   shift
   for holes in "$@"; do echo "spare $count beams of $holes holes"; done
-  for length in 2 3 4 5 6; do echo "spare 900 pins of $length layers"; done
-}
-
-level_rails() {
-  awk 'BEGIN { for (n = 0; n < 100; n++)
-    print "beam rail" n, "1000 holes hole 1 at 0", n, "toward 1", n, "layer", 1 + n % 6 }'
+  spare_pins 900 2 3 4 5 6
 }
 
 # Takes the exit code, and the checksum of the plan's build lines. The limit allows for a slow machine.
 expect_plan() {
-  code=0
-  timeout 45 "$PROGRAM" frame --stiffen > plan || code=$?
-  sum=$(grep -E '^  (beam|pin) ' plan | cksum)
-  if [ "$code" != "$1" ] || [ "$sum" != "$2" ]; then
-    echo "exit $code, where 124 is a timeout, and a plan with checksum $sum in place of $2"
+  expect_exit 45 "$1" frame --stiffen
+  sum=$(grep -E '^  (beam|pin) ' out | cksum)
+  if [ "$sum" != "$2" ]; then
+    echo "a plan with checksum $sum in place of $2"
     exit 1
   fi
 }
 
-{ level_rails; spares 400 35 7; } > frame
+{ level_rails 100 1000 6; spares 400 35 7; } > frame
 expect_plan 0 '799822432 57991'
 
 # The beams run out after forty braces.
-{ level_rails; spares 20 35 7; } > frame
+{ level_rails 100 1000 6; spares 20 35 7; } > frame
 expect_plan 1 '4105217351 7548'
 
 # The rails are upright, and their holes are numbered from the top.
