@@ -8,8 +8,8 @@ None.
 2. Beams on the same layer never overlap.
 3. No hole takes two pins.
 4. A pin never has to go through the solid part of a beam, even with its extra length.
-5. An option, or all of a plan's braces together, fits my frame as it is, and uses no more parts than I
-   own. A pin counts under its real length.
+5. The parts of an option, or of a whole plan, all fit at once, leave my frame as it was, and are no more
+   than I own. A pin counts under its real length.
 6. Without `--long-pins`, a new pin is exactly as long as the layers that it joins and crosses.
 7. An option joins the two members that I named.
 8. Options with fewer parts come first, and then those closest to my slope.
@@ -52,6 +52,8 @@ None.
 - Every pin of a brace has its letter in both drawings. One that would hide another moves to the next
   character in the terminal, and to one side on the sheet, with a line to its pin.
 - `Parts in all:` lists beams before pins, each in order of first use.
+- A plan that stops short says what it didn't try. If it has a brace, it also suggests another `--slope`, or
+  another run on the saved frame.
 
 ### Files and options
 - When no brace is found, or a plan has no braces, no SVG file is written, and an earlier one stays.
